@@ -1,0 +1,47 @@
+// One visit to a room, with the player's own undo. That's kept apart from the tape: it saves the
+// whole game before each move, and puts all of it back.
+import extra/undo
+import ./game { Game, Move, Stride }
+
+// This is days of winding, so nobody runs out of undo.
+const most_undos = 1_000_000
+
+pub type Attempt { pub readonly game: Game, start: Game, history: undo.History<Game> }
+  claim @history.max_steps > 0
+
+pub fn Attempt.new(take start: Game) -> Attempt {
+  Attempt { game: start, start, history: undo.History<Game>.new(max_steps: most_undos) }
+}
+
+pub fn Attempt.can_undo(self) -> Bool { @history.can_undo() }
+pub fn Attempt.can_redo(self) -> Bool { @history.can_redo() }
+pub fn Attempt.is_at_start(self) -> Bool { @game == @start }
+
+pub fn Attempt.perform(edit self, move: Move) -> Stride? {
+  require @game.allows(move)
+
+  // An undo restores the room, the recording, the head and the battery.
+  claim after_undo(self).game == old @game
+
+  @history.record(@game)
+  @game.perform(move)
+}
+
+pub fn Attempt.undo(edit self) { @history.undo(edit @game) }
+pub fn Attempt.redo(edit self) { @history.redo(edit @game) }
+
+// A restart can be undone too, so a slip of the finger loses nothing.
+pub fn Attempt.restart(edit self) {
+  claim @game == old @start
+  claim old @is_at_start() or after_undo(self).game == old @game
+
+  if @is_at_start() { return }
+  @history.record(@game)
+  @game = @start
+}
+
+spec fn after_undo(attempt: Attempt) -> Attempt {
+  var undone = attempt
+  undone.undo()
+  undone
+}

@@ -1,0 +1,84 @@
+// A room and a tape together, and the three kinds of move that drive them.
+import ./grid { Direction }
+import ./room { Effect, Room }
+import ./tape { Tape }
+
+pub type Move = fresh(Direction) | play | rewind
+
+// What the robot tried to do in a move, and what came of it.
+pub data Stride { direction: Direction, effect: Effect }
+
+// The battery is the number of fresh steps that the room allows.
+pub type Game {
+  pub readonly room: Room,
+  pub readonly tape: Tape,
+  pub readonly battery: Size,
+  pub readonly spent: Size = 0,
+}
+  claim @spent <= @battery
+
+pub fn Game.new(take room: Room, take tape: Tape, battery: Size) -> Game {
+  Game { room, tape, battery }
+}
+
+pub fn Game.steps_left(self) -> Int { @battery - @spent }
+
+pub fn Game.allows(self, move: Move) -> Bool {
+  claim if move is not :fresh(_) { result == (@room.status() == :playing) }
+  claim if move is :fresh(_) { result == (@room.status() == :playing and @spent < @battery) }
+
+  if move is :fresh(_) and @steps_left() == 0 { return false }
+  @room.status() == :playing
+}
+
+// The step that the robot would try, which is none for a blank cell.
+pub fn Game.step_for(self, move: Move) -> Direction? {
+  match move {
+    :fresh(step) => step
+    :play => @tape.next_step()
+    :rewind => @tape.step_back()
+  }
+}
+
+pub fn Game.perform(edit self, move: Move) -> Stride? {
+  require @allows(move)
+
+  // Only a fresh step costs anything.
+  claim @spent == old @spent + (if move is :fresh(_) { 1 } else { 0 })
+  claim @battery == old @battery
+
+  // The room has no say in what happens to the tape, so a blocked step still uses its cell.
+  claim @tape == tape_after(old @tape, move)
+
+  // The robot takes the step from where it now stands, in the room as it now is.
+  claim @room == room_after(old @room, old @step_for(move))
+
+  direction = try match move {
+    :fresh(step) => {
+      @tape.record(step)
+      @spent += 1
+      some(step)
+    }
+    :play => @tape.play()
+    :rewind => @tape.rewind()
+  }
+
+  Stride { direction, effect: @room.step(direction) }
+}
+
+spec fn tape_after(tape: Tape, move: Move) -> Tape {
+  var wound = tape
+  match move {
+    :fresh(step) => wound.record(step)
+    :play => _ = wound.play()
+    :rewind => _ = wound.rewind()
+  }
+
+  wound
+}
+
+spec fn room_after(room: Room, step: Direction?) -> Room {
+  var changed = room
+  if step is some(direction) { _ = changed.step(direction) }
+  changed
+}
