@@ -1,0 +1,18 @@
+import ./attempt { Attempt }
+import ./solver { Search }
+
+expect [0, 8, 9, 17].map(code) == ["A1", "A9", "B1", "B9"]
+
+test "no two tracks share a title" {
+  expect Set.of(tracks.map(track => track.title)).size == tracks.size
+}
+
+test "every track can be escaped at par, and no cheaper" {
+  set_time_limit(120s)
+  track = tracks[each(0..tracks.size)]
+  var game = track.start()
+  var search = Search(Attempt(game))
+  :found(route) = search.advance(1_000_000) else panic("{track.title} has no way out")
+  for move in route.moves { _ = game.perform(move) }
+  expect game.room.status() == :escaped and game.spent == track.par
+}
