@@ -12,6 +12,9 @@ pub fn Plan.tile(self, spot: Spot) -> Tile {
   row.get(spot.x) else :wall
 }
 
+pub fn Plan.width(self) -> Int { @rows.map(row => row.size).max() else 0 }
+pub fn Plan.height(self) -> Int { @rows.size }
+
 // A crate that has sunk fills its hole for good, and can be walked over.
 pub data Crate { spot: Spot, is_sunk: Bool = false }
 

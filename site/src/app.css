@@ -1,0 +1,37 @@
+.page {
+  display: grid;
+  grid-template-rows: auto minmax(0, 1fr);
+  gap: 1rem;
+  max-width: 90rem;
+  height: clamp(40rem, 100dvh, 60rem);
+  margin: auto;
+  padding: 1rem 2rem 1.5rem;
+}
+
+header { display: flex; align-items: center; gap: 0.25rem }
+h1 { margin: 0 auto 0 0; font-size: 1.4rem; font-weight: 900; letter-spacing: 0.08em; text-transform: uppercase }
+h1 em { color: var(--rewind); font: italic 1em var(--font-label); letter-spacing: 0; text-transform: none }
+
+main {
+  display: grid;
+  grid-template:
+    "title deck" auto
+    "stage deck" minmax(0, 1fr)
+    "news deck" auto / minmax(0, 1fr) clamp(20rem, min(35vw, 56dvh), 31rem);
+  gap: 1rem 3rem;
+}
+
+hgroup { grid-area: title }
+h2 { margin: 0; font: italic 700 2rem/1.2 var(--font-label) }
+hgroup p { margin: 0.25rem 0 0; color: var(--faded); font-size: 1.05rem }
+.code {
+  margin-right: 0.25rem;
+  padding: 0.2rem 0.5rem;
+  border-radius: 6px;
+  color: var(--ink);
+  background: var(--paper);
+  font: 800 1rem var(--font-sans);
+  vertical-align: 0.25em;
+}
+
+.stage { grid-area: stage; min-height: 0 }

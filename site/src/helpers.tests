@@ -1,0 +1,26 @@
+import test_tabs { BrowserTab, css }
+
+// Presses a key for each move: U, R, D and L are fresh steps, > plays and < rewinds.
+pub fn key_in(tab: BrowserTab, moves: Str) {
+  for letter in moves.bytes {
+    tab.press(match letter {
+      'U' => "up"
+      'R' => "right"
+      'D' => "down"
+      'L' => "left"
+      '>' => "e"
+      '<' => "q"
+      else => panic("unknown move")
+    })
+  }
+}
+
+// Whether a piece is drawn on this square, counting from zero.
+pub fn is_drawn_at(tab: BrowserTab, selector: Str, x: Int, y: Int) -> Bool {
+  style = tab.attribute(css(selector), "style") else return false
+  style.contains("translate: {x * 64}px {y * 64}px")
+}
+
+pub fn square_shows(tab: BrowserTab, x: Int, y: Int, selector: Str) -> Bool {
+  tab.count(css("[data-spot='{x},{y}'] {selector}")) == 1
+}
