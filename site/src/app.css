@@ -6,6 +6,8 @@
   height: clamp(40rem, 100dvh, 60rem);
   margin: auto;
   padding: 1rem 2rem 1.5rem;
+  color: var(--paper);
+  background: none;
 }
 
 header { display: flex; align-items: center; gap: 0.25rem }
@@ -35,3 +37,4 @@ hgroup p { margin: 0.25rem 0 0; color: var(--faded); font-size: 1.05rem }
 }
 
 .stage { grid-area: stage; min-height: 0 }
+.deck { grid-area: deck; display: grid; gap: 1rem; align-content: center }

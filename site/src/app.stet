@@ -1,4 +1,5 @@
 import ./album
+import ./cassette { Cassette }
 import ./commands
 import ./player
 import ./room_view { RoomView }
@@ -12,6 +13,7 @@ view Page() {
         <p>{player.track.note}</p>
       </hgroup>
       <div class="stage"><RoomView key={player.track_index}/></div>
+      <div class="deck"><Cassette key={player.track_index}/></div>
     </main>
   </div>
 }

@@ -14,11 +14,13 @@ pub type Game {
   pub readonly tape: Tape,
   pub readonly battery: Size,
   pub readonly spent: Size = 0,
+  pub readonly counter: Int,  // Like a tape deck's, this counts on past the end of the loop.
 }
   claim @spent <= @battery
+  claim @tape.head == @counter.floor_mod(@tape.cells.size)
 
 pub fn Game.new(take room: Room, take tape: Tape, battery: Size) -> Game {
-  Game { room, tape, battery }
+  Game { counter: tape.head, room, tape, battery }
 }
 
 pub fn Game.steps_left(self) -> Int { @battery - @spent }
@@ -53,6 +55,7 @@ pub fn Game.perform(edit self, move: Move) -> Stride? {
   // The robot takes the step from where it now stands, in the room as it now is.
   claim @room == room_after(old @room, old @step_for(move))
 
+  @counter += if move == :rewind { -1 } else { 1 }
   direction = try match move {
     :fresh(step) => {
       @tape.record(step)
