@@ -1,18 +1,26 @@
 import ./album
+import ./crank { Crank, cells_per_turn }
+import ./pencil { Pencil }
 import ./player
 import ./ribbon { Ribbon }
-import ./shell { Shell }
+import ./shell { Shell, hub_x, hub_y }
 import ./tape { Tape }
 
-const degrees_per_cell = 90.0
+const drawing_width = 480.0
+const resting_degrees = 140.0
 
 // The reels close about two thirds of the distance to the tape's true place in this long.
 const glide_ms = 55.0
 
+// The pointer that holds the pencil. Any other finger is ignored until it lets go.
+type Grip { pointer: Int, crank: Crank = Crank {} }
+
 pub view Cassette() {
   var wound = 0.0
+  var grip: Grip? = none
   live tape = player.current.tape
-  live goal = F64(player.current.counter)
+  live goal = F64(player.current.counter) + (@grip?.crank.twist else 0.0)
+  live degrees = @wound * 360.0 / cells_per_turn
 
   // A move takes effect at once. Only the drawing lags, so no key press ever has to wait.
   task glide {
@@ -27,14 +35,42 @@ pub view Cassette() {
     }
   }
 
-  <svg class="cassette" viewBox="0 0 480 396" role="img" aria-label={describe(@tape)}>
+  fn grab(event: PointerEvent) {
+    if @grip is not none or event.button != 0 { return }
+    @grip = Grip { pointer: event.id }
+    turn(event)
+  }
+
+  fn turn(event: PointerEvent) {
+    var held = @grip else return
+    if held.pointer != event.id { return }
+    scale = drawing_width / event.width
+    cells = held.crank.turn_to(event.x * scale - hub_x, event.y * scale - hub_y)
+    for _ in 0..cells.abs() {
+      player.perform(if cells > 0 { :play } else { :rewind })
+    }
+
+    @grip = if player.status == :playing { held } else { none }
+  }
+
+  fn release(event: PointerEvent) {
+    if @grip?.pointer == event.id { @grip = none }
+  }
+
+  <svg
+    class="cassette"
+    class.held={@grip is not none}
+    viewBox="0 0 {drawing_width} 396"
+    role="img"
+    aria-label={describe(@tape)}
+    on.pointerdown={grab(event)}
+    on.pointermove={turn(event)}
+    on.pointerup={release(event)}
+    on.pointercancel={release(event)}
+  >
     <g transform="translate(240 340)"><Ribbon tape={@tape} wound={@wound}/></g>
-    <Shell
-      title={player.track.title}
-      code={album.code(player.track_index)}
-      cell_count={@tape.cells.size}
-      degrees={@wound * degrees_per_cell}
-    />
+    <Shell title={player.track.title} code={album.code(player.track_index)} degrees={@degrees}/>
+    <g transform="translate({hub_x} {hub_y})"><Pencil degrees={resting_degrees + @degrees}/></g>
   </svg>
 }
 

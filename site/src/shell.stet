@@ -3,7 +3,7 @@
 pub const hub_x = 160.0
 pub const hub_y = 140.0
 
-pub view Shell(title: Str, code: Str, cell_count: Int, degrees: F64) {
+pub view Shell(title: Str, code: Str, degrees: F64) {
   <rect class="plastic" x="30" y="6" width="420" height="262" rx="18"/>
   <path class="foot" d="M108 267l18-50h228l18 50z"/>
   for x in [152, 192, 288, 328] { <circle class="socket" cx={x} cy="247" r="8"/> }
@@ -16,7 +16,7 @@ pub view Shell(title: Str, code: Str, cell_count: Int, degrees: F64) {
     }
   }
 
-  <Label title={title} code={code} cell_count={cell_count}/>
+  <Label title={title} code={code}/>
   <rect class="well" x="122" y="104" width="236" height="72" rx="36"/>
   <rect class="glass" x="202" y="119" width="76" height="42" rx="4"/>
   <path class="spool" d="M202 119h16q10 21 0 42h-16zM278 119h-8q-10 21 0 42h8z"/>
@@ -29,7 +29,7 @@ pub view Shell(title: Str, code: Str, cell_count: Int, degrees: F64) {
   }
 }
 
-view Label(title: Str, code: Str, cell_count: Int) {
+view Label(title: Str, code: Str) {
   <path class="paper" d="M66 26h348l14 14v158q0 6-6 6H58q-6 0-6-6V40z"/>
   <path class="ruled" d="M112 74h298"/>
   <rect class="code-box" x="66" y="42" width="38" height="32" rx="4"/>
@@ -38,5 +38,5 @@ view Label(title: Str, code: Str, cell_count: Int) {
   <rect class="stripe-record" x="52" y="113" width="376" height="18"/>
   <rect class="stripe-rewind" x="52" y="131" width="376" height="18"/>
   <rect class="stripe-play" x="52" y="149" width="376" height="18"/>
-  <text class="small-print" x="416" y="195">"ENDLESS LOOP · {cell_count} CELLS"</text>
+  <text class="small-print" x="416" y="195">"TURN THE PENCIL:  ↺ REWIND  ↻ PLAY"</text>
 }
