@@ -1,6 +1,8 @@
 import ./album
 import ./cassette { Cassette }
 import ./commands
+import ./deck { Deck, Tools }
+import ./news { News }
 import ./player
 import ./room_view { RoomView }
 
@@ -13,7 +15,8 @@ view Page() {
         <p>{player.track.note}</p>
       </hgroup>
       <div class="stage"><RoomView key={player.track_index}/></div>
-      <div class="deck"><Cassette key={player.track_index}/></div>
+      <News/>
+      <div class="deck" key={player.track_index}><Cassette/><Deck/><Tools/></div>
     </main>
   </div>
 }

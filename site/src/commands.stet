@@ -3,7 +3,10 @@ import widgets/shortcuts { Command }
 import ./game { Move }
 import ./player
 
-pub type Order = make(Move)
+// A held key repeats faster than the robot can be followed, so it's slowed to this.
+const repeat_ms = 150.0
+
+pub type Order = make(Move) | undo | redo | restart
 
 pub const main_keys: List<Command<Order>> = [
   Command { id: :make(:fresh(:up)), label: "Step up", keys: "up" },
@@ -12,13 +15,36 @@ pub const main_keys: List<Command<Order>> = [
   Command { id: :make(:fresh(:right)), label: "Step right", keys: "right" },
   Command { id: :make(:rewind), label: "Rewind", keys: "q" },
   Command { id: :make(:play), label: "Play", keys: "e" },
+  Command { id: :undo, label: "Undo", keys: "z" },
+  Command { id: :redo, label: "Redo", keys: "y" },
+  Command { id: :restart, label: "Restart", keys: "r" },
+]
+
+const other_keys: List<Command<Order>> = [
+  Command { id: :make(:fresh(:up)), label: "Step up", keys: "w" },
+  Command { id: :make(:fresh(:down)), label: "Step down", keys: "s" },
+  Command { id: :make(:fresh(:left)), label: "Step left", keys: "a" },
+  Command { id: :make(:fresh(:right)), label: "Step right", keys: "d" },
+  Command { id: :undo, label: "Undo", keys: "mod+z" },
+  Command { id: :redo, label: "Redo", keys: "mod+shift+z" },
 ]
 
 var listener = shortcuts.Listener()
+var last_press_ms = 0.0
 
 pub fn press(event: KeyEvent) {
-  order = @listener.press(event, main_keys) else return
+  order = @listener.press(event, main_keys + other_keys) else return
+  is_too_soon = event.time_stamp - @last_press_ms < repeat_ms
+  if event.repeat and (is_too_soon or not may_repeat(order)) { return }
+  @last_press_ms = event.time_stamp
+
   match order {
     :make(move) => player.perform(move)
+    :undo => player.undo()
+    :redo => player.redo()
+    :restart => player.restart()
   }
 }
+
+// A fresh step doesn't repeat, or a heavy finger would drain the battery.
+fn may_repeat(order: Order) -> Bool { order is :make(:play) | :make(:rewind) | :undo | :redo }

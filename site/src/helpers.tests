@@ -24,3 +24,5 @@ pub fn is_drawn_at(tab: BrowserTab, selector: Str, x: Int, y: Int) -> Bool {
 pub fn square_shows(tab: BrowserTab, x: Int, y: Int, selector: Str) -> Bool {
   tab.count(css("[data-spot='{x},{y}'] {selector}")) == 1
 }
+
+pub fn news(tab: BrowserTab) -> Text { tab.texts(css(".news")).join("") }

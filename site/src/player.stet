@@ -3,11 +3,13 @@ import ./album
 import ./attempt { Attempt }
 import ./game { Move, Stride }
 
+pub data Report { move: Move, stride: Stride? }
+
 pub var track_index = 0
 pub var attempt = Attempt(album.tracks[0].start())
 
 // What the robot just did, and a count of changes by which a view can start an animation over.
-pub var stride: Stride? = none
+pub var report: Report? = none
 pub var beat = 0
 
 pub live track = album.tracks[@track_index]
@@ -16,6 +18,26 @@ pub live status = @current.room.status()
 
 pub fn perform(move: Move) {
   if not @current.allows(move) { return }
-  @stride = @attempt.perform(move)
+  stride = @attempt.perform(move)
+  note_change(Report { move, stride })
+}
+
+pub fn undo() {
+  @attempt.undo()
+  note_change(none)
+}
+
+pub fn redo() {
+  @attempt.redo()
+  note_change(none)
+}
+
+pub fn restart() {
+  @attempt.restart()
+  note_change(none)
+}
+
+fn note_change(latest: Report?) {
+  @report = latest
   @beat += 1
 }

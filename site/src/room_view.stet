@@ -22,7 +22,12 @@ pub view RoomView() {
       for x in 0..row.size { <Square room={@room} spot={Spot { x, y }}/> }
     }
     <Crates/>
-    <Robot spot={@room.robot} status={player.status} stride={player.stride} beat={player.beat}/>
+    <Robot
+      spot={@room.robot}
+      status={player.status}
+      stride={player.report?.stride}
+      beat={player.beat}
+    />
   </svg>
 }
 

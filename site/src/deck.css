@@ -1,0 +1,55 @@
+.panel {
+  display: grid;
+  grid-template-columns: 1fr 1fr;
+  gap: 1.25rem;
+  padding: 0.85rem 1rem 1.25rem;
+  border: 1px solid #ffffff14;
+  border-radius: 16px;
+  background: var(--panel);
+  user-select: none;
+}
+
+.bank { display: grid; grid-template-rows: auto 1fr; gap: 0.6rem }
+.bank p { display: flex; align-items: center; justify-content: center; gap: 0.5rem; margin: 0; font-weight: 600; white-space: nowrap }
+
+.battery {
+  display: flex;
+  gap: 2px;
+  padding: 2px;
+  border: 2px solid var(--paper);
+  border-radius: 5px;
+  box-shadow: 9px 0 0 -6px var(--paper);
+}
+.battery i { width: 9px; height: 12px; border-radius: 1px; background: #ffffff1a; transition: background 200ms }
+.battery .full { background: var(--record) }
+
+.pad { display: grid; grid-template: ". up ." 2.6rem "left down right" 2.6rem / 1fr 1fr 1fr; gap: 9px 6px }
+.step-up { grid-area: up }
+.step-down { grid-area: down }
+.step-left { grid-area: left }
+.step-right { grid-area: right }
+.pad svg { width: 1.6rem; height: 1.6rem }
+.transport { display: grid; grid-template-columns: 1fr 1fr; gap: 6px }
+
+.key {
+  --face: var(--record);
+  height: auto;
+  min-height: 0;
+  padding: 0;
+  border: 0;
+  color: var(--ink);
+  background: var(--face);
+  box-shadow: 0 4px color-mix(in srgb, var(--face) 55%, black), inset 0 2px #ffffff50;
+  font-weight: 800;
+  transition: translate 60ms, box-shadow 60ms, opacity 200ms;
+}
+.key:hover:enabled { filter: brightness(1.08) }
+.key:active:enabled { translate: 0 4px; box-shadow: none }
+.key:disabled { opacity: 0.3 }
+
+.wind { --face: var(--play); flex-direction: column; gap: 0.2rem }
+.wind.back { --face: var(--rewind) }
+.wind :global(svg) { width: 1.5rem; height: 1.5rem; fill: currentColor }
+kbd { border: 1px solid #1b183055; color: inherit; background: none; box-shadow: none }
+
+.tools { display: flex; justify-content: space-evenly }

@@ -1,0 +1,94 @@
+import test_tabs { css, open_tab, wait }
+import ./helpers { is_drawn_at, key_in, news }
+
+with test_tabs
+
+test "only fresh steps drain the battery" {
+  tab = open_tab("/")
+  expect tab.texts(css(".charge")) == ["3 steps left"]
+  for label in ["Step right", "Step right", "Rewind", "Play"] { tab.click(label) }
+  expect tab.texts(css(".charge")) == ["1 step left"]
+  expect tab.count(css(".battery i")) == 3 and tab.count(css(".battery .full")) == 1
+
+  tab.click("Step up")
+  expect news(tab) == "Recorded up. The battery is flat, but you can still wind."
+  expect tab.is_disabled("Step right") and tab.is_enabled("Play")
+  key_in(tab, "R")
+  expect is_drawn_at(tab, ".robot", 3, 3)
+}
+
+test "a blocked step uses its cell, and its rewind moves the robot" {
+  tab = open_tab("/")
+  tab.click("Step left")
+  expect news(tab) == "Recorded left. It was blocked, but still used its cell."
+  tab.click("Rewind")
+  expect news(tab) == "Rewound left, which makes right."
+  tab.click("Rewind")
+  expect news(tab) == "A blank cell. The robot rests."
+  expect is_drawn_at(tab, ".robot", 2, 4)
+}
+
+test "undo brings back the robot, the overwritten cell and the charge" {
+  tab = open_tab("/")
+  key_in(tab, "R<U")
+  expect news(tab).starts_with("Down the hole!") and tab.is_disabled("Rewind")
+  tab.press("z")
+  expect is_drawn_at(tab, ".robot", 1, 4) and news(tab) == ""
+  expect tab.name_of(css(".cassette"))
+    == "The tape reads right, blank, blank. The head is on cell 1."
+  expect tab.texts(css(".charge")) == ["2 steps left"]
+  tab.click("Redo")
+  expect is_drawn_at(tab, ".robot", 1, 3)
+}
+
+test "a restart can be undone" {
+  tab = open_tab("/")
+  expect tab.is_disabled("Restart") and tab.is_disabled("Undo") and tab.is_disabled("Redo")
+  key_in(tab, "RRU>")
+  tab.click("Restart")
+  expect is_drawn_at(tab, ".robot", 1, 4) and tab.texts(css(".charge")) == ["3 steps left"]
+  tab.click("Undo")
+  expect is_drawn_at(tab, ".robot", 4, 3)
+}
+
+test "holding Play keeps winding, and letting go adds no extra cell" {
+  tab = open_tab("/")
+  key_in(tab, "RRU")
+  tab.hover("Play")
+  tab.pointer_down()
+  wait(900ms)
+  tab.pointer_up()
+  wait(2s)
+  expect is_drawn_at(tab, ".robot", 5, 2)
+  tab.press_in("Play", "enter")
+  tab.click("Play")
+  expect is_drawn_at(tab, ".robot", 7, 2)
+}
+
+test "a hold that ends in a hole doesn't start again after an undo" {
+  tab = open_tab("/")
+  key_in(tab, "RR")
+  tab.hover("Play")
+  tab.pointer_down()
+  wait(2s)
+  tab.pointer_up()
+  tab.press("z")
+  wait(2s)
+  expect is_drawn_at(tab, ".robot", 3, 4)
+}
+
+test "a held arrow key takes one step, and a held Play key repeats slowly" {
+  tab = open_tab("/")
+  tab.key_down("right")
+  wait(1s)
+  tab.key_repeat("right")
+  tab.key_up("right")
+  expect tab.texts(css(".charge")) == ["2 steps left"]
+
+  key_in(tab, "RU")
+  tab.key_down("e")
+  tab.key_repeat("e")
+  wait(200ms)
+  tab.key_repeat("e")
+  expect is_drawn_at(tab, ".robot", 5, 3)
+}

@@ -1,0 +1,13 @@
+.news {
+  grid-area: news;
+  display: grid;
+  place-items: center;
+  min-height: 2.5rem;
+  margin: 0;
+  color: var(--faded);
+  font-size: 1.05rem;
+  line-height: 1.2;
+  text-align: center;
+}
+
+.urgent { color: var(--rewind); font-weight: 700 }
