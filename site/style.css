@@ -25,3 +25,33 @@ button { touch-action: manipulation }
 @media (prefers-reduced-motion: reduce) {
   * { animation: none !important; transition: none !important }
 }
+
+/* The dialogs look like the paper inlay of a cassette's case. */
+dialog.inlay {
+  width: min(52rem, 100vw - 1.5rem);
+  max-width: none;
+  padding-top: 2.5rem;
+  border: 0;
+  color: var(--ink);
+  background:
+    linear-gradient(var(--record) 8px, var(--rewind) 0 16px, var(--play) 0 24px, transparent 0) local,
+    var(--paper);
+}
+
+.inlay header { display: flex; align-items: baseline; gap: 1rem }
+.inlay header button { margin-left: auto }
+.inlay h2 { font: italic 700 1.8rem var(--font-label) }
+.inlay h3 {
+  margin-bottom: 0.25rem;
+  padding-bottom: 0.4rem;
+  border-bottom: 2px solid;
+  font-size: 0.85rem;
+  font-weight: 800;
+  letter-spacing: 0.08em;
+  text-transform: uppercase;
+}
+.inlay .halves {
+  display: grid;
+  grid-template-columns: repeat(auto-fit, minmax(min(20rem, 100%), 1fr));
+  gap: 1.5rem 2rem;
+}

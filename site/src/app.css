@@ -23,9 +23,10 @@ main {
   gap: 1rem 3rem;
 }
 
-hgroup { grid-area: title }
+hgroup { grid-area: title; display: flex; flex-flow: row wrap; align-items: center; gap: 0.25rem 1rem }
 h2 { margin: 0; font: italic 700 2rem/1.2 var(--font-label) }
-hgroup p { margin: 0.25rem 0 0; color: var(--faded); font-size: 1.05rem }
+.par { display: flex; align-items: center; gap: 0.4rem; margin: 0 0 0 auto; color: var(--rewind) }
+.note { width: 100%; margin: 0; color: var(--faded); font-size: 1.05rem }
 .code {
   margin-right: 0.25rem;
   padding: 0.2rem 0.5rem;
@@ -36,5 +37,5 @@ hgroup p { margin: 0.25rem 0 0; color: var(--faded); font-size: 1.05rem }
   vertical-align: 0.25em;
 }
 
-.stage { grid-area: stage; min-height: 0 }
+.stage { position: relative; grid-area: stage; min-height: 0 }
 .deck { grid-area: deck; display: grid; gap: 1rem; align-content: center }

@@ -1,22 +1,49 @@
+import icons { Icon }
 import ./album
+import ./award { Award }
 import ./cassette { Cassette }
 import ./commands
 import ./deck { Deck, Tools }
+import ./disc { Disc }
 import ./news { News }
 import ./player
 import ./room_view { RoomView }
+import ./track_list { TrackList }
+
+var shows_tracks = false
 
 view Page() {
   <div class="page dark" on.keydown={commands.press(event)}>
-    <header><h1>"Rewind " <em>"with a pencil"</em></h1></header>
-    <main>
-      <hgroup>
-        <h2><span class="code">{album.code(player.track_index)}</span>" {player.track.title}"</h2>
-        <p>{player.track.note}</p>
-      </hgroup>
-      <div class="stage"><RoomView key={player.track_index}/></div>
+    <Masthead/>
+    <main key={player.track_index}>
+      <Title/>
+      <div class="stage">
+        <RoomView/>
+        if player.status == :escaped { <Award on.show_tracks={@shows_tracks = true}/> }
+      </div>
       <News/>
-      <div class="deck" key={player.track_index}><Cassette/><Deck/><Tools/></div>
+      <div class="deck"><Cassette/><Deck/><Tools/></div>
     </main>
+    if @shows_tracks { <TrackList on.close={@shows_tracks = false}/> }
   </div>
+}
+
+view Masthead() {
+  <header>
+    <h1>"Rewind " <em>"with a pencil"</em></h1>
+    <button class="ghost" aria-label="Tracks" on.click={@shows_tracks = true}>
+      <Icon name={icons.list_music}/><span class="wide-only">"Tracks"</span>
+    </button>
+  </header>
+}
+
+view Title() {
+  <hgroup>
+    <h2><span class="code">{album.code(player.track_index)}</span>" {player.track.title}"</h2>
+    <p class="par">
+      <Disc medal={:gold} size={20}/>
+      "Gold: {player.track.par.with_noun("fresh step", "fresh steps")}"
+    </p>
+    <p class="note">{player.track.note}</p>
+  </hgroup>
 }

@@ -1,4 +1,4 @@
-import test_tabs { BrowserTab, css }
+import test_tabs { BrowserTab, css, open_tab }
 
 // Presses a key for each move: U, R, D and L are fresh steps, > plays and < rewinds.
 pub fn key_in(tab: BrowserTab, moves: Str) {
@@ -26,3 +26,10 @@ pub fn square_shows(tab: BrowserTab, x: Int, y: Int, selector: Str) -> Bool {
 }
 
 pub fn news(tab: BrowserTab) -> Text { tab.texts(css(".news")).join("") }
+
+pub fn open_track(title: Str) -> BrowserTab {
+  tab = open_tab("/")
+  tab.click("Tracks")
+  tab.click(css(".name", text: title))
+  tab
+}

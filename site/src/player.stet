@@ -2,11 +2,12 @@
 import ./album
 import ./attempt { Attempt }
 import ./game { Move, Stride }
+import ./saved
 
 pub data Report { move: Move, stride: Stride? }
 
-pub var track_index = 0
-pub var attempt = Attempt(album.tracks[0].start())
+pub var track_index = saved.last_track()
+pub var attempt = Attempt(album.tracks[@track_index].start())
 
 // What the robot just did, and a count of changes by which a view can start an animation over.
 pub var report: Report? = none
@@ -16,10 +17,20 @@ pub live track = album.tracks[@track_index]
 pub live current = @attempt.game
 pub live status = @current.room.status()
 
+// Picking the track that's already under way carries on with it.
+pub fn open_track(index: Int) {
+  if index == @track_index and @status != :escaped { return }
+  @track_index = index
+  @attempt = Attempt(@track.start())
+  saved.set_last_track(index)
+  note_change(none)
+}
+
 pub fn perform(move: Move) {
   if not @current.allows(move) { return }
   stride = @attempt.perform(move)
   note_change(Report { move, stride })
+  if @status == :escaped { saved.add_score(@track.title, @current.spent) }
 }
 
 pub fn undo() {

@@ -1,0 +1,38 @@
+// The card that covers the room once the robot is out. It isn't modal, so Undo still works.
+import ./album
+import ./disc { Disc }
+import ./player
+import ./saved
+import ./scores { medal_for }
+
+pub view Award(on.show_tracks) {
+  live spent = player.current.spent
+  live medal = medal_for(player.track, @spent)
+  live next = player.track_index + 1
+
+  <section class="award" aria-label="Escaped">
+    <Disc medal={@medal} size={88}/>
+    <h3>
+      if @medal == :gold { "Gold record!" } else { "Silver record" }
+    </h3>
+    <p>
+      "Out in {@spent.with_noun("fresh step", "fresh steps")}. "
+      if @medal == :gold {
+        "Nobody could use fewer."
+      } else {
+        "It can be done in {player.track.par}."
+      }
+    </p>
+    if @next < album.tracks.size {
+      <button class="primary" autofocus on.click={player.open_track(@next)}>
+        if @next == album.side_b_start { "Flip to side B" } else { "Next track" }
+      </button>
+    } else {
+      <p>"That's the end of the tape: {saved.results.summary(album.tracks)}."</p>
+      <button class="primary" autofocus on.click={on.show_tracks()}>"See your records"</button>
+    }
+    if @medal == :silver {
+      <button class="link" on.click={player.restart()}>"Try for gold"</button>
+    }
+  </section>
+}

@@ -1,0 +1,18 @@
+// What the browser keeps between visits.
+import storage
+import ./album
+import ./scores { Scores }
+
+live score_slot = storage.slot("scores", Scores {})
+live bookmark = storage.slot<Text>("track", "")
+
+pub live results = @score_slot.value
+
+pub fn add_score(title: Str, spent: Int) { @score_slot.change(it => it.add(title, spent)) }
+
+pub fn set_last_track(index: Int) { @bookmark.set(album.tracks[index].title) }
+
+pub fn last_track() -> Int {
+  title = @bookmark.value
+  album.tracks.find_where(track => track.title == title) else 0
+}

@@ -1,0 +1,55 @@
+// The card inside the cassette's case. Every track is open from the start.
+import widgets/dialog
+import ./album
+import ./disc { Disc }
+import ./player
+import ./saved
+
+pub view TrackList(on.close) {
+  <dialog.Dialog class="inlay light" aria-label="Track list" on.close={on.close()}>
+    <header>
+      <h2>"Tracks"</h2>
+      <p class="summary">{saved.results.summary(album.tracks)}</p>
+      <button on.click={on.close()}>"Close"</button>
+    </header>
+    <div class="halves">
+      <Side name="Side A · Blank tape" from={0} to={album.side_b_start} on.pick={on.close()}/>
+      <Side
+        name="Side B · Second-hand"
+        from={album.side_b_start}
+        to={album.tracks.size}
+        on.pick={on.close()}
+      />
+    </div>
+  </dialog.Dialog>
+}
+
+view Side(name: Str, from: Int, to: Int, on.pick) {
+  <section>
+    <h3>{name}</h3>
+    for index in from..to { <Entry index={index} on.pick={on.pick()}/> }
+  </section>
+}
+
+view Entry(index: Int, on.pick) {
+  live track = album.tracks[index]
+  live is_current = index == player.track_index
+
+  <button
+    class="plain entry"
+    aria-current={if @is_current { "true" } else { "false" }}
+    autofocus={@is_current}
+    on.click={
+      player.open_track(index)
+      on.pick()
+    }
+  >
+    <b>{album.code(index)}</b>
+    <span class="name">{@track.title}</span>
+    <small>
+      if saved.results.best.get(@track.title) is some(best) { "best {best} · " }
+      "par {@track.par}"
+    </small>
+    <Disc medal={saved.results.medal(@track)} size={26}/>
+  </button>
+}

@@ -1,0 +1,63 @@
+import test_tabs { css, open_blank_tab, open_tab }
+import ./helpers { is_drawn_at, key_in, open_track }
+
+with test_tabs
+
+const gold_route = "RU>>><<<<<<<<<<<"
+const silver_route = "RUR>><<<<<<<<<<<"
+
+test "an escape at par is gold, and leads on to a clean track" {
+  tab = open_tab("/")
+  key_in(tab, "RRU>>>>>>>>")
+  expect tab.texts(css(".award p")) == ["Out in 3 fresh steps. Nobody could use fewer."]
+  tab.press("enter")
+  expect tab.texts(css("h2")) == ["A2 Wall of Sound"]
+  expect tab.count(css(".award")) == 0 and tab.is_disabled("Undo")
+}
+
+test "silver can be bettered, and a worse run doesn't take the gold away" {
+  tab = open_track("Be Kind, Rewind")
+  expect tab.texts(css(".par")) == ["Gold: 2 fresh steps"]
+  key_in(tab, silver_route)
+  expect tab.texts(css(".award p")) == ["Out in 3 fresh steps. It can be done in 2."]
+  tab.click("Tracks")
+  expect tab.texts(css("[aria-current=true] small")) == ["best 3 · par 2"]
+  expect tab.texts(css(".summary")) == ["1 of 18 escaped, 0 gold"]
+  tab.click("Close")
+
+  tab.click("Try for gold")
+  key_in(tab, gold_route)
+  tab.click("Restart")
+  key_in(tab, silver_route)
+  tab.reload()
+  tab.click("Tracks")
+  expect tab.texts(css("[aria-current=true] small")) == ["best 2 · par 2"]
+  expect tab.name_of(css("[aria-current=true] .disc")) == "gold"
+}
+
+test "two tabs keep each other's scores, and stay on their own tracks" {
+  first = open_tab("/")
+  key_in(first, "RRU")
+  second = open_track("Be Kind, Rewind")
+  key_in(second, gold_route)
+  key_in(first, ">>>>>>>>")
+  second.click("Tracks")
+  expect second.texts(css(".summary")) == ["2 of 18 escaped, 2 gold"]
+}
+
+test "keys don't reach the room behind the list, and picking the same track loses nothing" {
+  tab = open_tab("/")
+  key_in(tab, "R")
+  tab.click("Tracks")
+  key_in(tab, "R")
+  tab.click(css(".name", text: "Press Play"))
+  expect is_drawn_at(tab, ".robot", 2, 4)
+}
+
+test "the page starts afresh if what was saved makes no sense" {
+  tab = open_blank_tab()
+  tab.store(:local, "track", `"No Such Song"`)
+  tab.store(:local, "scores", "[")
+  tab.visit("/")
+  expect tab.texts(css("h2")) == ["A1 Press Play"]
+}
