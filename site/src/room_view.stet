@@ -2,6 +2,7 @@ import ./grid { Spot }
 import ./pieces { CratePiece, Robot }
 import ./player
 import ./tiles { Square, tile_size }
+import ./trail { Trail }
 
 // Squares are placed by their centers, so the drawing begins half a square before zero.
 const corner = -tile_size / 2
@@ -22,6 +23,8 @@ pub view RoomView() {
       for x in 0..row.size { <Square room={@room} spot={Spot { x, y }}/> }
     }
     <Crates/>
+    <Trail game={player.current} move={:rewind}/>
+    <Trail game={player.current} move={:play}/>
     <Robot
       spot={@room.robot}
       status={player.status}
