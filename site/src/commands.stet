@@ -1,12 +1,13 @@
 // Everything that the keyboard can do.
 import widgets/shortcuts { Command }
 import ./game { Move }
+import ./hints
 import ./player
 
 // A held key repeats faster than the robot can be followed, so it's slowed to this.
 const repeat_ms = 150.0
 
-pub type Order = make(Move) | undo | redo | restart
+pub type Order = make(Move) | undo | redo | restart | hint
 
 pub const main_keys: List<Command<Order>> = [
   Command { id: :make(:fresh(:up)), label: "Step up", keys: "up" },
@@ -18,6 +19,7 @@ pub const main_keys: List<Command<Order>> = [
   Command { id: :undo, label: "Undo", keys: "z" },
   Command { id: :redo, label: "Redo", keys: "y" },
   Command { id: :restart, label: "Restart", keys: "r" },
+  Command { id: :hint, label: "Hint", keys: "h" },
 ]
 
 const other_keys: List<Command<Order>> = [
@@ -43,6 +45,7 @@ pub fn press(event: KeyEvent) {
     :undo => player.undo()
     :redo => player.redo()
     :restart => player.restart()
+    :hint => hints.ask()
   }
 }
 

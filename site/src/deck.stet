@@ -3,6 +3,7 @@ import icons { Icon }
 import ./arrow { Arrow }
 import ./game { Move }
 import ./grid { Direction }
+import ./hints
 import ./player
 
 const hold_delay = 400ms
@@ -104,6 +105,9 @@ pub view Tools() {
     </button>
     <button class="ghost" disabled={player.attempt.is_at_start()} on.click={player.restart()}>
       <Icon name={icons.refresh_cw}/>"Restart"
+    </button>
+    <button class="ghost" disabled={player.status == :escaped} on.click={hints.ask()}>
+      <Icon name={icons.lightbulb}/>"Hint"
     </button>
   </div>
 }

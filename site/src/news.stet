@@ -1,9 +1,12 @@
 // The line under the room, which says what has just happened.
 import ./game { Move, Stride }
+import ./hints
 import ./player
 
 pub view News() {
-  <p class="news" class.urgent={player.status == :fallen} role="status">{@headline}</p>
+  <p class="news" class.urgent={player.status == :fallen or hints.advice is not none} role="status">
+    {hints.advice else @headline}
+  </p>
 }
 
 live headline = match player.status {
