@@ -8,6 +8,7 @@ import ./disc { Disc }
 import ./news { News }
 import ./player
 import ./room_view { RoomView }
+import ./saved
 import ./track_list { TrackList }
 
 var shows_tracks = false
@@ -33,6 +34,13 @@ view Masthead() {
     <h1>"Rewind " <em>"with a pencil"</em></h1>
     <button class="ghost" aria-label="Tracks" on.click={@shows_tracks = true}>
       <Icon name={icons.list_music}/><span class="wide-only">"Tracks"</span>
+    </button>
+    <button
+      class="ghost icon"
+      aria-label={if saved.is_muted { "Unmute" } else { "Mute" }}
+      on.click={saved.toggle_mute()}
+    >
+      <Icon name={if saved.is_muted { icons.volume_x } else { icons.volume_2 }}/>
     </button>
   </header>
 }

@@ -20,3 +20,11 @@ test "the keys step, play and rewind" {
   key_in(tab, "<<")
   expect is_drawn_at(tab, ".robot", 4, 3)
 }
+
+test "muting lasts through a reload" {
+  tab = open_tab("/")
+  tab.click("Mute")
+  tab.reload()
+  tab.click("Unmute")
+  expect tab.is_visible("Mute")
+}

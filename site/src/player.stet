@@ -3,6 +3,8 @@ import ./album
 import ./attempt { Attempt }
 import ./game { Move, Stride }
 import ./saved
+import ./speaker
+import ./tunes
 
 pub data Report { move: Move, stride: Stride? }
 
@@ -30,6 +32,7 @@ pub fn perform(move: Move) {
   if not @current.allows(move) { return }
   stride = @attempt.perform(move)
   note_change(Report { move, stride })
+  speaker.sound(tunes.notes_for(move, stride, @status))
   if @status == :escaped { saved.add_score(@track.title, @current.spent) }
 }
 

@@ -5,8 +5,12 @@ import ./scores { Scores }
 
 live score_slot = storage.slot("scores", Scores {})
 live bookmark = storage.slot<Text>("track", "")
+live mute_switch = storage.slot("muted", false)
 
 pub live results = @score_slot.value
+pub live is_muted = @mute_switch.value
+
+pub fn toggle_mute() { @mute_switch.set(not @is_muted) }
 
 pub fn add_score(title: Str, spent: Int) { @score_slot.change(it => it.add(title, spent)) }
 
