@@ -5,6 +5,7 @@ import ./cassette { Cassette }
 import ./commands
 import ./deck { Deck, Tools }
 import ./disc { Disc }
+import ./help { Help }
 import ./news { News }
 import ./player
 import ./room_view { RoomView }
@@ -12,6 +13,7 @@ import ./saved
 import ./track_list { TrackList }
 
 var shows_tracks = false
+var shows_help = false
 
 view Page() {
   <div class="page dark" on.keydown={commands.press(event)}>
@@ -26,6 +28,7 @@ view Page() {
       <div class="deck"><Cassette/><Deck/><Tools/></div>
     </main>
     if @shows_tracks { <TrackList on.close={@shows_tracks = false}/> }
+    if @shows_help { <Help on.close={@shows_help = false}/> }
   </div>
 }
 
@@ -34,6 +37,9 @@ view Masthead() {
     <h1>"Rewind " <em>"with a pencil"</em></h1>
     <button class="ghost" aria-label="Tracks" on.click={@shows_tracks = true}>
       <Icon name={icons.list_music}/><span class="wide-only">"Tracks"</span>
+    </button>
+    <button class="ghost" aria-label="How to play" on.click={@shows_help = true}>
+      <Icon name={icons.book_open}/><span class="wide-only">"How to play"</span>
     </button>
     <button
       class="ghost icon"

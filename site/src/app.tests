@@ -28,3 +28,12 @@ test "muting lasts through a reload" {
   tab.click("Unmute")
   expect tab.is_visible("Mute")
 }
+
+test "the instructions open and close, and then the keys work again" {
+  tab = open_tab("/")
+  tab.click("How to play")
+  expect tab.has_text(css("dialog .shortcuts"), "Rewind")
+  tab.press("escape")
+  tab.press("d")
+  expect tab.count(css("dialog")) == 0 and is_drawn_at(tab, ".robot", 2, 4)
+}

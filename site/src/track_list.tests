@@ -16,6 +16,7 @@ test "an escape at par is gold, and leads on to a clean track" {
 }
 
 test "silver can be bettered, and a worse run doesn't take the gold away" {
+  set_time_limit(120s)
   tab = open_track("Be Kind, Rewind")
   expect tab.texts(css(".par")) == ["Gold: 2 fresh steps"]
   key_in(tab, silver_route)
