@@ -3,7 +3,7 @@
   grid-template-rows: auto minmax(0, 1fr);
   gap: 1rem;
   max-width: 90rem;
-  height: clamp(40rem, 100dvh, 60rem);
+  height: clamp(36rem, 100dvh, 60rem);
   margin: auto;
   padding: 1rem 2rem 1.5rem;
   color: var(--paper);
@@ -39,3 +39,28 @@ h2 { margin: 0; font: italic 700 2rem/1.2 var(--font-label) }
 
 .stage { position: relative; grid-area: stage; min-height: 0 }
 .deck { grid-area: deck; display: grid; gap: 1rem; align-content: center }
+
+/* On an upright screen, the room, the tape and the buttons all have to be in sight together. */
+@media (max-width: 56rem) and (orientation: portrait), (max-width: 36rem) {
+  .page { gap: 0.25rem; height: max(100dvh, 38rem); padding: 0.4rem 0.75rem }
+  header { gap: 0 }
+  h1 { font-size: 1rem }
+  h2 { font-size: 1.15rem }
+  .code { padding: 0.15rem 0.35rem; font-size: 0.75rem }
+  .par { font-size: 0.75rem }
+  .note { font-size: 0.85rem; line-height: 1.3 }
+  hgroup { column-gap: 0.25rem }
+  main { grid-template: "title" auto "stage" minmax(0, 1fr) "news" auto "deck" auto / 100%; gap: 0.5rem }
+  .deck { gap: 0.3rem; width: min(100%, 28rem); margin: auto }
+  .deck :global(.cassette) { width: clamp(10rem, 60dvh - 15rem, 22rem); max-width: 100%; margin: auto }
+}
+
+/* A phone on its side keeps both columns, with a small cassette. */
+@media (max-height: 36rem) and (min-width: 36.01rem) {
+  .page { gap: 0; height: max(100dvh, 22rem); padding: 0.25rem 1rem }
+  h1, h2 { font-size: 1.1rem }
+  .note { font-size: 0.8rem; line-height: 1.3 }
+  main { gap: 0.4rem 1rem }
+  .deck { gap: 0.25rem }
+  .deck :global(.cassette) { width: clamp(9rem, 120dvh - 18rem, 20rem); margin: auto }
+}

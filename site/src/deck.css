@@ -53,3 +53,12 @@
 kbd { border: 1px solid #1b183055; color: inherit; background: none; box-shadow: none }
 
 .tools { display: flex; justify-content: space-evenly }
+
+@media (max-width: 56rem), (max-height: 36rem) {
+  .panel { gap: 0.9rem; padding: 0.4rem 0.75rem 0.85rem }
+  .bank { gap: 0.35rem }
+}
+
+@media (hover: none) {
+  kbd { display: none }
+}

@@ -16,7 +16,7 @@ pub view Help(on.close) {
           "Drag the pencil in circles: clockwise plays, and the other way rewinds. Hold Play or Rewind to keep winding."
         </p>
         <shortcuts.Sheet commands={commands.main_keys}/>
-        <p>"W, A, S and D take steps too."</p>
+        <p>"W, A, S and D take steps too, and so does a swipe on the room."</p>
       </section>
     </div>
   </dialog.Dialog>

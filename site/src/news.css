@@ -11,3 +11,7 @@
 }
 
 .urgent { color: var(--rewind); font-weight: 700 }
+
+@media (max-width: 56rem), (max-height: 36rem) {
+  .news { min-height: 2.1rem; font-size: 0.85rem }
+}

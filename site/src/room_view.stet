@@ -1,22 +1,37 @@
 import ./grid { Spot }
 import ./pieces { CratePiece, Robot }
 import ./player
+import ./swipe { swipe_direction }
 import ./tiles { Square, tile_size }
 import ./trail { Trail }
 
 // Squares are placed by their centers, so the drawing begins half a square before zero.
 const corner = -tile_size / 2
 
+type Press { pointer: Int, x: F64, y: F64 }
+
 pub view RoomView() {
+  var press: Press? = none
   live room = player.current.room
   live width = @room.plan.width() * tile_size
   live height = @room.plan.height() * tile_size
+
+  fn finish_swipe(event: PointerEvent) {
+    start = @press else return
+    if start.pointer != event.id { return }
+    @press = none
+    step = swipe_direction(event.x - start.x, event.y - start.y) else return
+    player.perform(:fresh(step))
+  }
 
   <svg
     class="room"
     viewBox="{corner} {corner} {@width} {@height}"
     role="img"
     aria-label="The room. The robot is in column {@room.robot.x + 1}, row {@room.robot.y + 1}."
+    on.pointerdown={if event.touch { @press = Press { pointer: event.id, x: event.x, y: event.y } }}
+    on.pointerup={finish_swipe(event)}
+    on.pointercancel={@press = none}
   >
     <rect class="slab" x={corner} y={corner} width={@width} height={@height} rx="12"/>
     for y, row in @room.plan.rows key y {

@@ -1,0 +1,27 @@
+import test_tabs { css, open_tab }
+import ./helpers { is_drawn_at, open_track }
+
+with test_tabs
+
+test "a swipe on the room is one fresh step, and a tap or an interrupted swipe is none" {
+  tab = open_tab("/")
+  room = css(".room")
+  tab.tap(room)
+  tab.finger_down(room, 100.0, 100.0)
+  tab.finger_move(room, 100.0, 10.0)
+  tab.cancel_touch()
+  tab.finger_down(room, 100.0, 200.0)
+  tab.finger_move(room, 400.0, 230.0)
+  tab.finger_up()
+  expect is_drawn_at(tab, ".robot", 2, 4) and tab.texts(css(".charge")) == ["2 steps left"]
+}
+
+test "the room and every button fit on the screen together" {
+  (width, height) = each((360, 640), (390, 800), (844, 390), (768, 1024), (1366, 650))
+  tab = open_track("Hidden Track")
+  tab.resize(width, height)
+  tools = tab.bounding_box(css(".tools"))
+  expect not tab.overflows_horizontally(css("html"))
+  expect tools.y + tools.height <= F64(height)
+  expect tab.bounding_box(css(".room")).height >= 150.0
+}
