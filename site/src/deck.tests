@@ -15,6 +15,10 @@ test "only fresh steps drain the battery" {
   expect tab.is_disabled("Step right") and tab.is_enabled("Play")
   key_in(tab, "R")
   expect is_drawn_at(tab, ".robot", 3, 3)
+
+  // The keys still work, though the button that had the focus is now disabled.
+  key_in(tab, ">")
+  expect is_drawn_at(tab, ".robot", 4, 3)
 }
 
 test "a blocked step uses its cell, and its rewind moves the robot" {

@@ -27,8 +27,10 @@ pub fn square_shows(tab: BrowserTab, x: Int, y: Int, selector: Str) -> Bool {
 
 pub fn news(tab: BrowserTab) -> Text { tab.texts(css(".news")).join("") }
 
+// Sound needs a real browser, so a muted test runs much faster.
 pub fn open_track(title: Str) -> BrowserTab {
   tab = open_tab("/")
+  if tab.count("Mute") == 1 { tab.click("Mute") }
   tab.click("Tracks")
   tab.click(css(".name", text: title))
   tab

@@ -17,6 +17,7 @@ test "a swipe on the room is one fresh step, and a tap or an interrupted swipe i
 }
 
 test "the room and every button fit on the screen together" {
+  set_time_limit(120s)
   (width, height) = each((360, 640), (390, 800), (844, 390), (768, 1024), (1366, 650))
   tab = open_track("Hidden Track")
   tab.resize(width, height)

@@ -37,6 +37,7 @@ test "silver can be bettered, and a worse run doesn't take the gold away" {
 }
 
 test "two tabs keep each other's scores, and stay on their own tracks" {
+  set_time_limit(120s)
   first = open_tab("/")
   key_in(first, "RRU")
   second = open_track("Be Kind, Rewind")

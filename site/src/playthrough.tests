@@ -1,0 +1,77 @@
+// Spoilers! These routes were found by a separate program, so they check the rules and the solver.
+import test_tabs { css, open_tab }
+import ./helpers { is_drawn_at, key_in, news, open_track, square_shows }
+
+with test_tabs
+
+const routes: List<Text> = [
+  "RRU>>>>>>>>",
+  "RU>>>>>>>>>>>>>",
+  "RU>>><<<<<<<<<<<",
+  "RDR>>>>>>>>>><<<<<<<<<<",
+  "LU<<<<<>>>>>>>>>>>>>>",
+  "RDR>>>>>>>><<<<<<<<<<<<>>>>>>>>",
+  "LLU>>>>>>>>>>><<<<<<<<<<",
+  "RRU>>>>><<<<<<<<<<<<<>>>>>>>>>>",
+  "UL>>>>>>D>>>>>L<<<<<<<",
+  ">>>>>>>>>>>>><<<<<<<<<<<",
+  "<<<<<<<<<<<<D>>>>>>>>>>",
+  "<<<<<<<<<<<<<<<<<U>>>>>",
+  ">>>>>>><<<<<<<<<>>>>>>>>>><<<<<<<<<",
+  "<<R>>>>>>>>>><<<<<<<<<<<<<<<",
+  "<<<R<<<<<<<<<D>>>>>>>>>>",
+  ">>U<<<<<<<<<<<<<>>>>>>>>>>>>>>",
+  "LUU>>>>>>>>>>>>>>><<>>><<<<<<<<<<<<<",
+  "R<<<<<<<<<<<<<<<>>>R>>>>>>>>><<<<<<<<",
+]
+
+test "the whole cassette can be played for gold" {
+  set_time_limit(10m)
+  tab = open_tab("/")
+  tab.click("Mute")
+  for index, route in routes {
+    key_in(tab, route)
+    expect tab.texts(css(".award h3")) == ["Gold record!"]
+    tab.click(match index {
+      8 => "Flip to side B"
+      17 => "See your records"
+      else => "Next track"
+    })
+  }
+
+  expect tab.texts(css(".summary")) == ["18 of 18 escaped, 18 gold"]
+}
+
+test "a crate on the plate opens the gate, which rewinding leaves open and undo shuts" {
+  tab = open_track("Be Kind, Rewind")
+  key_in(tab, "RU>>>")
+  expect news(tab) == "Played right, and pushed a crate."
+  key_in(tab, "<")
+  expect is_drawn_at(tab, ".crate", 7, 1) and is_drawn_at(tab, ".robot", 5, 1)
+  expect square_shows(tab, 7, 1, ".plate.held") and square_shows(tab, 1, 5, ".gate.open")
+  tab.click("Undo")
+  tab.click("Undo")
+  expect is_drawn_at(tab, ".crate", 6, 1) and square_shows(tab, 1, 5, ".gate:not(.open)")
+}
+
+test "cracked floor is drawn as a hole once the robot has left it" {
+  tab = open_track("Breakbeat")
+  key_in(tab, "L")
+  expect square_shows(tab, 5, 5, ".cracks") and not square_shows(tab, 5, 5, ".hole")
+  key_in(tab, "L")
+  expect square_shows(tab, 5, 5, ".hole")
+}
+
+test "a crate that has filled a hole is drawn sunk" {
+  tab = open_track("Filler")
+  expect tab.count(css(".sunk")) == 0
+  key_in(tab, routes[5])
+  expect tab.count(css(".sunk")) == 1
+}
+
+test "clicking and typing at random never breaks the page" {
+  set_time_limit(120s)
+  tab = open_tab("/")
+  tab.run_random_steps(60)
+  expect tab.count(css(".robot")) == 1
+}
