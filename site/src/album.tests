@@ -16,3 +16,12 @@ test "every track can be escaped at par, and no cheaper" {
   for move in route.moves { _ = game.perform(move) }
   expect game.room.status() == :escaped and game.spent == track.par
 }
+
+test "no gate can be walked around" {
+  set_time_limit(120s)
+  for track in tracks.filter(gated => gated.room.has('=')) {
+    walled_up = Track { ..track, room: track.room.replace("=", "#") }
+    var search = Search(Attempt(walled_up.start()))
+    expect search.advance(10_000_000) == :no_way_out
+  }
+}

@@ -21,7 +21,7 @@ const routes: List<Text> = [
   "<<R>>>>>>>>>><<<<<<<<<<<<<<<",
   "<<<R<<<<<<<<<D>>>>>>>>>>",
   ">>U<<<<<<<<<<<<<>>>>>>>>>>>>>>",
-  "LUU>>>>>>>>>>>>>>><<>>><<<<<<<<<<<<<",
+  "<R<<<<<<<<<<<>>>>>>>>>>>>>>>",
   "R<<<<<<<<<<<<<<<>>>R>>>>>>>>><<<<<<<<",
 ]
 

@@ -1,4 +1,4 @@
-// Side B's tapes are second-hand, so most come with a recording to edit.
+// Side B's tapes are second-hand, so each comes with a recording to edit.
 import ./track { Track }
 
 pub const tracks: List<Track> = [
@@ -116,18 +116,18 @@ pub const tracks: List<Track> = [
   },
   Track {
     title: "Duet",
-    note: "This tape has been wiped. The gate wants a crate on both plates.",
-    tape: "....",
-    par: 3,
-    battery: 4,
+    note: "The gate wants a crate on both plates. One is a job for Rewind, and one for Play.",
+    tape: "RUUL",
+    par: 1,
+    battery: 2,
     room: """
       #########
-      #_O.$._.#
-      #.$#....#
-      #..O....#
-      #=#.#..@#
-      #....####
-      ####E####
+      #......=E
+      #_...@.##
+      #....$..#
+      #$......#
+      #...O_..#
+      #########
       """,
   },
   Track {
