@@ -1,3 +1,10 @@
-.cassette { display: block; width: 100%; overflow: visible; user-select: none }
-.cassette { cursor: grab; touch-action: none }
+.cassette {
+  display: block;
+  width: 100%;
+  overflow: visible;
+  cursor: grab;
+  touch-action: none;
+  user-select: none;
+}
+
 .held { cursor: grabbing }

@@ -43,7 +43,7 @@ view TapeRules() {
 
 view RoomRules() {
   <h3 class="later">"The room"</h3>
-  <p>"Reach the exit. Use the fewest fresh steps possible for a gold record."</p>
+  <p>"Reach the exit. Par is the fewest fresh steps that will do it, and earns a gold record."</p>
   <p>
     "Pushed crates stay pushed, and fill any hole that they drop into. Cracked floor gives way when the robot leaves it. A gate is open while every plate has a crate on it."
   </p>

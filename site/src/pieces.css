@@ -19,7 +19,14 @@
 .casing, .earpad { fill: var(--record); stroke: var(--ink); stroke-width: 2.5 }
 .earpad { fill: var(--rewind) }
 .visor { fill: var(--ink) }
-.eye { fill: none; stroke: #fff; stroke-width: 4; stroke-dasharray: 8 1.42; stroke-linecap: butt }
+.eye {
+  fill: none;
+  stroke: #fff;
+  stroke-width: 4;
+  stroke-dasharray: 8 1.42;
+  stroke-linecap: butt;
+  transition: rotate 250ms;
+}
 
 .hop { animation: hop 150ms }
 .bump { animation: bump 200ms }

@@ -18,7 +18,7 @@ pub view CratePiece(crate: Crate) {
   </Piece>
 }
 
-pub view Robot(spot: Spot, status: Status, stride: Stride?, beat: Int) {
+pub view Robot(spot: Spot, status: Status, stride: Stride?, beat: Int, counter: Int) {
   live dx = stride?.direction.dx else 0
   live dy = stride?.direction.dy else 0
 
@@ -33,7 +33,7 @@ pub view Robot(spot: Spot, status: Status, stride: Stride?, beat: Int) {
         style.--bump-y="{@dy * 12}px"
       >
         <RobotBody/>
-        <g transform="translate({@dx * 2} {@dy * 2 - 7})"><RobotFace/></g>
+        <g transform="translate({@dx * 2} {@dy * 2 - 7})"><RobotFace counter={counter}/></g>
       </g>
     </g>
   </Piece>
@@ -47,10 +47,13 @@ view RobotBody() {
   <rect class="casing" x="-22" y="-24" width="44" height="41" rx="10"/>
 }
 
-view RobotFace() {
+// The eyes are reels, and turn with the tape.
+view RobotFace(counter: Int) {
   <rect class="visor" x="-17" y="-9" width="34" height="18" rx="9"/>
   for x in [-8, 8] {
-    <circle class="eye" r="4.5" transform="translate({x} 0)"/>
+    <g transform="translate({x} 0)">
+      <circle class="eye" r="4.5" style.rotate="{counter * 90}deg"/>
+    </g>
   }
   <path class="mouth" d="M-5 14q5 4 10 0"/>
 }

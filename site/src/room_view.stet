@@ -45,6 +45,7 @@ pub view RoomView() {
       status={player.status}
       stride={player.report?.stride}
       beat={player.beat}
+      counter={player.current.counter}
     />
   </svg>
 }
