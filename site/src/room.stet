@@ -78,8 +78,11 @@ pub fn Room.step(edit self, direction: Direction) -> Effect {
   spec target = old @robot.toward(direction)
   claim @plan == old @plan
   claim if result == :blocked { identical(self, old self) } else { @robot == target }
-  claim if old @is_solid(target) { result == :blocked }
-  claim if not old @is_solid(target) and not old @has_crate(target) { result == :walked }
+
+  // A step is blocked only by something solid, or by a crate that has no room to move.
+  spec is_jammed = old @has_crate(target)
+    and (old @is_solid(target.toward(direction)) or old @has_crate(target.toward(direction)))
+  claim (result == :blocked) == (old @is_solid(target) or is_jammed)
 
   // Pushed crates stay pushed. One only ever moves away from a robot that walks into it.
   claim @crates.size == old @crates.size
