@@ -15,6 +15,7 @@ pub type Game {
   pub readonly battery: Size,
   pub readonly spent: Size = 0,
   pub readonly counter: Int,  // Like a tape deck's, this counts on past the end of the loop.
+  moves_made: Int = 0,        // This tells two visits to one position apart, as a hint has to.
 }
   claim @spent <= @battery
   claim @tape.head == @counter.floor_mod(@tape.cells.size)
@@ -55,6 +56,7 @@ pub fn Game.perform(edit self, move: Move) -> Stride? {
   // The robot takes the step from where it now stands, in the room as it now is.
   claim @room == room_after(old @room, old @step_for(move))
 
+  @moves_made += 1
   @counter += if move == :rewind { -1 } else { 1 }
   direction = try match move {
     :fresh(step) => {

@@ -47,3 +47,12 @@ test "a move cancels a hint that's still being worked out" {
   wait(1s)
   expect news(tab) == "Recorded right."
 }
+
+test "the count of undos is right when winding to and fro has repeated a position" {
+  tab = open_track("Press Play")
+  key_in(tab, "RRL<>")
+  expect hint(tab) == "There's no way out from here. Undo 3 moves."
+  tab.click("Undo")
+  tab.click("Undo")
+  expect news(tab) == "There's no way out from here. Undo 1 move."
+}
