@@ -18,6 +18,7 @@ test "the ribbon shows the recording, with the head's cell in the middle" {
   expect ribbon(tab) == ["3 blank", "1 blank", "2 blank"]
   key_in(tab, "DR")
   expect ribbon(tab) == ["2 right", "3 blank", "1 down"]
+  expect tab.attribute(css(".cell:first-child"), "transform") == "translate(32 0)"
   expect tab.attribute(css(".cell [data-step=right] path"), "transform") == "rotate(90)"
   expect tab.attribute(css(".cell:nth-child(2)"), "transform")
     == tab.attribute(css(".head"), "transform")

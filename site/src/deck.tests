@@ -69,6 +69,18 @@ test "holding Play keeps winding, and letting go adds no extra cell" {
   expect is_drawn_at(tab, ".robot", 7, 2)
 }
 
+test "sliding off a held button stops the winding" {
+  tab = open_tab("/")
+  key_in(tab, "RRU")
+  tab.hover("Play")
+  tab.pointer_down()
+  wait(500ms)
+  tab.point_at(css(".room"), 100.0, 100.0)
+  tab.pointer_up()
+  wait(2s)
+  expect is_drawn_at(tab, ".robot", 4, 3)
+}
+
 test "a hold that ends in a hole doesn't start again after an undo" {
   tab = open_tab("/")
   key_in(tab, "RR")
