@@ -89,6 +89,7 @@ pub proof fn rewinding_reverses(tape: Tape, steps: [Direction], rewinds: Int) {
   claim after_rewinding(after_recording(tape, steps), rewinds).step_back()
     == steps[steps.size - 1 - rewinds].opposite()
 
+  // Each rewind reaches one cell further back, and that cell still holds the step of that age.
   recent_steps_are_kept(tape, steps, rewinds + 1)
 }
 
