@@ -38,9 +38,9 @@ dialog.inlay {
     var(--paper);
 }
 
-.inlay header { display: flex; align-items: baseline; gap: 1rem }
-.inlay header button { margin-left: auto }
-.inlay h2 { font: italic 700 1.8rem var(--font-label) }
+.inlay header { display: flex; flex-wrap: nowrap; align-items: baseline; gap: 1rem }
+.inlay header button { flex: none; margin-left: auto }
+.inlay h2 { flex: none; font: italic 700 1.8rem var(--font-label) }
 .inlay h3 {
   margin-bottom: 0.25rem;
   padding-bottom: 0.4rem;

@@ -4,7 +4,7 @@ import ./track { Track }
 pub const tracks: List<Track> = [
   Track {
     title: "Press Play",
-    note: "Walk three steps with the arrow keys. Then press Play, and let the tape walk the rest.",
+    note: "Take three steps with the arrows. Then hold Play, and let the tape walk the rest.",
     tape: "...",
     par: 3,
     battery: 3,
