@@ -36,6 +36,19 @@ pub type Room {
   claim every i, a in @crates {
     every j, b in @crates { i == j or a.is_sunk or not b.stands_at(a.spot) }
   }
+  // Only cracked floor ever gives way.
+  claim every spot in @collapsed { @plan.tile(spot) == :cracked }
+  // No crate floats over a hole, none sinks into sound floor, and a hole swallows only one.
+  claim every crate in @crates {
+    if @plan.tile(crate.spot) == :hole or @collapsed.has(crate.spot) {
+      any filler in @crates { filler.is_sunk and filler.spot == crate.spot }
+    } else {
+      not crate.is_sunk
+    }
+  }
+  claim every i, a in @crates {
+    every j, b in @crates { i == j or not (a.is_sunk and b.is_sunk and a.spot == b.spot) }
+  }
 
 pub fn Room.new(take plan: Plan, robot: Spot) -> Room {
   require plan.tile(robot) != :wall
@@ -45,6 +58,7 @@ pub fn Room.new(take plan: Plan, robot: Spot) -> Room {
 
 pub fn Room.add_crate(edit self, spot: Spot) {
   require @plan.tile(spot) != :wall and spot != @robot and not @has_crate(spot)
+  require not @is_hole(spot)
 
   @crates.push(Crate { spot })
 }
@@ -84,15 +98,28 @@ pub fn Room.step(edit self, direction: Direction) -> Effect {
     and (old @is_solid(target.toward(direction)) or old @has_crate(target.toward(direction)))
   claim (result == :blocked) == (old @is_solid(target) or is_jammed)
 
-  // Pushed crates stay pushed. One only ever moves away from a robot that walks into it.
+  // Pushed crates stay pushed. One only ever moves away from a robot that walks into it, and it
+  // sinks if it lands on a hole, including one that used to be cracked floor.
   claim @crates.size == old @crates.size
   claim every i, crate in old @crates {
     if crate.stands_at(@robot) {
       @crates[i].spot == crate.spot.toward(direction)
+        and @crates[i].is_sunk == (old self).is_hole(@crates[i].spot)
     } else {
       @crates[i] == crate
     }
   }
+
+  // Cracked floor gives way when the robot leaves it. No other floor does, and none comes back.
+  spec leaves_cracks = result != :blocked and old @plan.tile(@robot) == :cracked
+  claim every spot: Spot {
+    @collapsed.has(spot) == ((old @collapsed).has(spot) or (leaves_cracks and spot == old @robot))
+  }
+
+  // What's reported is what happened.
+  spec moves_crate = result != :blocked and old @has_crate(target)
+  claim (result is :pushed | :filled) == moves_crate
+  claim (result == :filled) == (moves_crate and old @is_hole(target.toward(direction)))
 
   ahead = @robot.toward(direction)
   if @is_solid(ahead) { return :blocked }

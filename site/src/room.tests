@@ -41,6 +41,27 @@ test "cracked floor holds while the robot is blocked, and gives way when it leav
   expect after("@%.", "RRL").status() == :fallen
 }
 
+test "a crate sinks into cracked floor that has given way, and fills it for good" {
+  var room = after("@%$.\n....", "RDRRU")
+  expect room.step(:left) == :filled
+  expect room.crates == [Crate { spot: column(1), is_sunk: true }]
+  for step in [Direction.left, :left, :right] {
+    expect room.step(step) == :walked and room.status() == :playing
+  }
+
+  expect room.collapsed == [column(1)]
+}
+
+test "cracked floor bears a crate, and gives way only behind the robot" {
+  var room = read_room("@$%..")
+  for _ in 0..2 {
+    expect room.step(:right) == :pushed and room.collapsed.is_empty()
+  }
+
+  expect room.step(:right) == :pushed and room.collapsed == [column(2)]
+  expect room.crates == [Crate { spot: column(4) }]
+}
+
 test "a gate opens only while every plate has a crate" {
   expect after("=_@", "LL").robot == column(1)
   expect after("=@$_.", "RLL").robot == column(0)
