@@ -21,6 +21,9 @@ pub type Game {
   claim @tape.head == @counter.floor_mod(@tape.cells.size)
 
 pub fn Game.new(take room: Room, take tape: Tape, battery: Size) -> Game {
+  claim result.room == room and result.tape == tape
+  claim result.battery == battery and result.spent == 0
+
   Game { counter: tape.head, room, tape, battery }
 }
 
@@ -56,6 +59,10 @@ pub fn Game.perform(edit self, move: Move) -> Stride? {
   // The robot takes the step from where it now stands, in the room as it now is.
   claim @room == room_after(old @room, old @step_for(move))
 
+  // What's reported is the step that was tried, and what the room made of it.
+  claim result?.direction == old @step_for(move)
+  claim if result is some(stride) { stride.effect == effect_of(old @room, stride.direction) }
+
   @moves_made += 1
   @counter += if move == :rewind { -1 } else { 1 }
   direction = try match move {
@@ -86,4 +93,9 @@ spec fn room_after(room: Room, step: Direction?) -> Room {
   var changed = room
   if step is some(direction) { _ = changed.step(direction) }
   changed
+}
+
+spec fn effect_of(room: Room, direction: Direction) -> Effect {
+  var changed = room
+  changed.step(direction)
 }

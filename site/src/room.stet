@@ -63,15 +63,34 @@ pub fn Room.add_crate(edit self, spot: Spot) {
   @crates.push(Crate { spot })
 }
 
-pub fn Room.has_crate(self, spot: Spot) -> Bool { @crates.any(crate => crate.stands_at(spot)) }
+// A step's claims are written in terms of the next three functions, so each has claims of its own.
+pub fn Room.has_crate(self, spot: Spot) -> Bool {
+  claim result == @crates.has(Crate { spot, is_sunk: false })
+
+  @crates.any(crate => crate.stands_at(spot))
+}
 
 pub fn Room.is_hole(self, spot: Spot) -> Bool {
+  claim if @crates.has(Crate { spot, is_sunk: true }) {
+    not result
+  } else {
+    result == (@plan.tile(spot) == :hole or @collapsed.has(spot))
+  }
+
   has_no_floor = @plan.tile(spot) == :hole or @collapsed.has(spot)
   has_no_floor and not @crates.any(crate => crate.is_sunk and crate.spot == spot)
 }
 
 // A gate is open while every plate has a crate on it. It never closes on what's standing in it.
 pub fn Room.is_solid(self, spot: Spot) -> Bool {
+  claim if @robot == spot or @has_crate(spot) {
+    not result
+  } else if @plan.tile(spot) == :gate {
+    result == any plate in @plan.plates { not @has_crate(plate) }
+  } else {
+    result == (@plan.tile(spot) == :wall)
+  }
+
   match @plan.tile(spot) {
     :wall => true
     :gate => not (@are_plates_held() or @robot == spot or @has_crate(spot))
@@ -84,6 +103,9 @@ fn Room.are_plates_held(self) -> Bool { @plan.plates.all(plate => @has_crate(pla
 pub type Status = playing | fallen | escaped
 
 pub fn Room.status(self) -> Status {
+  claim (result == :escaped) == (@plan.tile(@robot) == :exit)
+  claim (result == :fallen) == @is_hole(@robot)
+
   if @plan.tile(@robot) == :exit { return :escaped }
   if @is_hole(@robot) { :fallen } else { :playing }
 }
