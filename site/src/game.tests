@@ -1,4 +1,6 @@
+import random
 import ./grid { Spot }
+import ./model { Model, random_move, random_track }
 import ./sketch { read_room, read_tape }
 
 fn after(room: Str, tape: Str, moves: [Move]) -> Game {
@@ -48,5 +50,37 @@ test "matches a plain model of a corridor" (moves: List<Move>) {
 
     _ = game.perform(move)
     expect game.room.robot.x == robot and game.room.crates[0].spot.x == crate
+  }
+}
+
+fn expect_same(game: Game, plain: Model) {
+  expect game.room.robot == plain.spot(plain.robot) and game.room.status() == plain.status()
+  expect game.tape.head == plain.head and game.steps_left() == plain.charge
+  expect game.tape.cells.map(cell => (cell?.dx else 0) + (cell?.dy else 0) * plain.width)
+    == plain.cells
+  for at, symbol in plain.ground {
+    spot = plain.spot(at)
+    expect game.room.has_crate(spot) == plain.crates.has(at)
+    expect game.room.is_hole(spot) == (symbol == 'O')
+    expect game.room.is_solid(spot) == plain.is_shut(at)
+  }
+}
+
+test "matches a plain model of rooms with holes, cracked floor and gates" (seed: u64) {
+  var rng = random.new(seed)
+  for _ in 0..20 {
+    track = random_track(edit rng, 20)
+    var game = track.start(), plain = Model(track)
+    for _ in 0..40 {
+      move = random_move(edit rng)
+      expect game.allows(move) == (plain.after(move) is not none)
+      expected = plain.after(move) else continue
+      var next = game
+      _ = next.perform(move)
+      expect_same(next, expected)
+
+      // Most runs would end in a fall within a few moves, so a move that ends the game isn't kept.
+      if expected.status() == :playing { (game, plain) = (next, expected) }
+    }
   }
 }

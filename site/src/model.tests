@@ -1,0 +1,109 @@
+// A slow, plain model of the whole game, written from the rules in README.md. It reads a track's
+// text for itself and calls none of the game's code, so that no slip can be in both.
+import random { Rng }
+import ./game { Move }
+import ./grid { Spot }
+import ./room { Status }
+import ./track { Track }
+
+pub const every_move: List<Move> = [
+  :fresh(:up), :fresh(:down), :fresh(:left), :fresh(:right), :play, :rewind,
+]
+
+// The rows are laid end to end inside a border of wall, so a square is an index and a step is an
+// offset. The ground is simply redrawn when it gives way or is filled in.
+pub data Model {
+  width: Int,
+  ground: List<u8>,
+  crates: List<Int>,
+  robot: Int,
+  cells: List<Int> = [],
+  head: Int = 0,
+  charge: Int,
+}
+
+pub fn Model.new(track: Track) -> Model {
+  rows = track.room.lines()
+  width = rows[0].size + 2
+  border = "#".repeat(width + 1)
+  ground = concat([border, rows.join("##"), border])
+  crates = List.filled_by(ground.size, at => at).filter(at => ground[at] == '$')
+  robot = ground.find('@') else panic("the room has no robot")
+  var model = Model { width, ground, crates, robot, charge: track.battery }
+  for letter in track.tape.bytes { model.cells.push(model.offset(letter)) }
+  model
+}
+
+fn Model.offset(self, letter: u8) -> Int {
+  match letter {
+    'U' => -@width
+    'D' => @width
+    'L' => -1
+    'R' => 1
+    else => 0
+  }
+}
+
+pub fn Model.spot(self, at: Int) -> Spot { Spot { x: at % @width - 1, y: at / @width - 1 } }
+
+pub fn Model.status(self) -> Status {
+  match @ground[@robot] {
+    'E' => :escaped
+    'O' => :fallen
+    else => :playing
+  }
+}
+
+pub fn Model.is_shut(self, at: Int) -> Bool {
+  if @ground[at] != '=' { return @ground[at] == '#' }
+  if at == @robot or @crates.has(at) { return false }
+  @crates.count(crate => @ground[crate] == '_') < @ground.count(symbol => symbol == '_')
+}
+
+fn Model.walk(edit self, offset: Int) {
+  ahead = @robot + offset
+  if offset == 0 or @is_shut(ahead) { return }
+  if @crates.find(ahead) is some(pushed) {
+    beyond = ahead + offset
+    if @is_shut(beyond) or @crates.has(beyond) { return }
+    @crates[pushed] = beyond
+    if @ground[beyond] == 'O' {
+      @ground[beyond] = '.'
+      @crates.remove(pushed)
+    }
+  }
+
+  if @ground[@robot] == '%' { @ground[@robot] = 'O' }
+  @robot = ahead
+}
+
+// This is none if the move isn't allowed.
+pub fn Model.after(self, move: Move) -> Model? {
+  if @status() != :playing { return none }
+  var next = self
+  if move is :fresh(step) {
+    if @charge == 0 { return none }
+    next.charge -= 1
+    next.cells[@head] = @offset(step.name.upper_ascii()[0])
+  }
+
+  next.head = (@head + (if move == :rewind { -1 } else { 1 })).floor_mod(@cells.size)
+  next.walk(if move == :rewind { -next.cells[next.head] } else { next.cells[@head] })
+  next
+}
+
+// A room that's small and crowded, so that its features often meet. It may have no way out, and
+// its par means nothing.
+pub fn random_track(edit rng: Rng, battery: Size) -> Track {
+  var squares = random_symbols(edit rng, "......$$$%%%OO_=#", 10) + "@E".bytes
+  rng.shuffle(edit squares)
+  room = squares.chunks(4).map(row => row.utf8_lossy()).join("\n")
+  tape = random_symbols(edit rng, "URDL.", 1 + rng.below(4)).utf8_lossy()
+  Track { title: "Random", note: "", tape, par: 0, battery, room }
+}
+
+fn random_symbols(edit rng: Rng, choices: Str, count: Int) -> List<u8> {
+  List.filled_by(count, _ => choices[rng.below(choices.size)])
+}
+
+pub fn random_move(edit rng: Rng) -> Move { every_move[rng.below(every_move.size)] }
