@@ -10,6 +10,9 @@ pub type Attempt { pub readonly game: Game, start: Game, history: undo.History<G
   claim @history.max_steps > 0
 
 pub fn Attempt.new(take start: Game) -> Attempt {
+  claim result.game == start and result.start == start
+  claim not result.can_undo() and not result.can_redo()
+
   Attempt { game: start, start, history: undo.History<Game>.new(max_steps: most_undos) }
 }
 
@@ -20,20 +23,42 @@ pub fn Attempt.is_at_start(self) -> Bool { @game == @start }
 pub fn Attempt.perform(edit self, move: Move) -> Stride? {
   require @game.allows(move)
 
+  // Keeping a history makes no difference to what a move does.
+  claim @game == (old @game).after(move) and result == (old @game).stride_for(move)
+  claim @start == old @start
+
   // An undo restores the room, the recording, the head and the battery.
-  claim after_undo(self).game == old @game
+  claim @can_undo() and after_undo(self).game == old @game
+
+  // A redo can't jump to a line of play that the player has left.
+  claim not @can_redo()
 
   @history.record(@game)
   @game.perform(move)
 }
 
-pub fn Attempt.undo(edit self) { @history.undo(edit @game) }
-pub fn Attempt.redo(edit self) { @history.redo(edit @game) }
+pub fn Attempt.undo(edit self) {
+  claim @start == old @start
+  claim if old @can_undo() {
+    @can_redo() and after_redo(self).game == old @game
+  } else {
+    @game == old @game
+  }
+
+  @history.undo(edit @game)
+}
+
+pub fn Attempt.redo(edit self) {
+  claim @start == old @start
+  claim old @can_redo() or @game == old @game
+
+  @history.redo(edit @game)
+}
 
 // A restart can be undone too, so a slip of the finger loses nothing.
 pub fn Attempt.restart(edit self) {
-  claim @game == old @start
-  claim old @is_at_start() or after_undo(self).game == old @game
+  claim @game == old @start and @start == old @start
+  claim old @game == @start or (@can_undo() and after_undo(self).game == old @game)
 
   if @is_at_start() { return }
   @history.record(@game)
@@ -44,4 +69,10 @@ spec fn after_undo(attempt: Attempt) -> Attempt {
   var undone = attempt
   undone.undo()
   undone
+}
+
+spec fn after_redo(attempt: Attempt) -> Attempt {
+  var redone = attempt
+  redone.redo()
+  redone
 }

@@ -33,3 +33,41 @@ test "restarting twice takes one undo" {
   attempt.undo()
   expect attempt.game == moved
 }
+
+test "undo reaches back through thousands of moves" {
+  var attempt = Attempt(Game(read_room("@."), read_tape("RL"), 0))
+  for _ in 0..5000 { _ = attempt.perform(:play) }
+  for _ in 0..5000 { attempt.undo() }
+  expect attempt.is_at_start()
+}
+
+type Action = make(Move) | undo | redo | restart
+
+// The model is a list of games, with a finger on the current one.
+test "any mix of moves, undos, redos and restarts matches a plain list" (actions: List<Action>) {
+  var attempt = begin()
+  var games: List<Game> = [attempt.game], at = 0
+  for action in actions {
+    var next = games[at]
+    match action {
+      :make(move) => if next.allows(move) { expect attempt.perform(move) == next.perform(move) }
+      :restart => {
+        attempt.restart()
+        next = games[0]
+      }
+      :undo => attempt.undo()
+      :redo => attempt.redo()
+    }
+
+    if next != games[at] {
+      at += 1
+      games.truncate(at)
+      games.push(next)
+    }
+
+    if action == :undo and at > 0 { at -= 1 }
+    if action == :redo and at + 1 < games.size { at += 1 }
+    expect attempt.game == games[at] and attempt.is_at_start() == (games[at] == games[0])
+    expect attempt.can_undo() == (at > 0) and attempt.can_redo() == (at + 1 < games.size)
+  }
+}

@@ -78,6 +78,18 @@ pub fn Game.perform(edit self, move: Move) -> Stride? {
   Stride { direction, effect: @room.step(direction) }
 }
 
+// These two let other files' claims speak of a move. One that isn't allowed does nothing.
+pub spec fn Game.after(self, move: Move) -> Game {
+  var moved = self
+  if @allows(move) { _ = moved.perform(move) }
+  moved
+}
+
+pub spec fn Game.stride_for(self, move: Move) -> Stride? {
+  var moved = self
+  if @allows(move) { moved.perform(move) } else { none }
+}
+
 spec fn tape_after(tape: Tape, move: Move) -> Tape {
   var wound = tape
   match move {
