@@ -14,15 +14,23 @@ pub fn Scores.add(edit self, title: Str, spent: Int) {
   // Playing again never loses a score or makes one worse.
   claim every played, steps in old @best { @best.get(played) is some(kept) and kept <= steps }
 
+  // No other track gains a score, or has its score changed.
+  claim every other: Text { other == title or @best.get(other) == (old @best).get(other) }
+
   edit fewest = @best.get_or_insert(title, spent)
   if spent < fewest { fewest = spent }
 }
 
 pub fn medal_for(track: Track, spent: Int) -> Medal {
+  claim result != :unplayed and (result == :gold) == (spent <= track.par)
+
   if spent <= track.par { :gold } else { :silver }
 }
 
 pub fn Scores.medal(self, track: Track) -> Medal {
+  claim (result == :unplayed) == not @best.has(track.title)
+  claim (result == :gold) == (@best.get(track.title) is some(fewest) and fewest <= track.par)
+
   medal_for(track, @best.get(track.title) else return :unplayed)
 }
 
