@@ -24,7 +24,7 @@ pub fn Attempt.perform(edit self, move: Move) -> Stride? {
   require @game.allows(move)
 
   // Keeping a history makes no difference to what a move does.
-  claim @game == (old @game).after(move) and result == (old @game).stride_for(move)
+  claim (old @game).after(move) == @game and (old @game).stride_for(move) == result
   claim @start == old @start
 
   // An undo restores the room, the recording, the head and the battery.

@@ -78,13 +78,17 @@ pub fn Game.perform(edit self, move: Move) -> Stride? {
   Stride { direction, effect: @room.step(direction) }
 }
 
-// These two let other files' claims speak of a move. One that isn't allowed does nothing.
-pub spec fn Game.after(self, move: Move) -> Game {
+// The game that a move would lead to, or none if the move isn't allowed.
+pub fn Game.after(self, move: Move) -> Game? {
+  claim (result is not none) == @allows(move)
+
+  if not @allows(move) { return none }
   var moved = self
-  if @allows(move) { _ = moved.perform(move) }
+  _ = moved.perform(move)
   moved
 }
 
+// What a move would report.
 pub spec fn Game.stride_for(self, move: Move) -> Stride? {
   var moved = self
   if @allows(move) { moved.perform(move) } else { none }

@@ -2,8 +2,7 @@
 // slice at a time, so that a page can keep drawing while it runs.
 import ./attempt { Attempt }
 import ./game { Game, Move }
-import ./grid { Direction, Spot }
-import ./room { Crate }
+import ./position { Position, position_of }
 
 const all_moves: List<Move> = [
   :play, :rewind, :fresh(:up), :fresh(:right), :fresh(:down), :fresh(:left),
@@ -13,21 +12,6 @@ const all_moves: List<Move> = [
 pub data Route { undos: Int, moves: List<Move> }
 
 pub type Finding = found(Route) | no_way_out | still_looking
-
-// All that decides where a game can go next. The cells are listed from the head onward, since it
-// makes no difference which of them is called the first.
-type Position { robot: Spot, crates: List<Crate>, collapsed: List<Spot>, cells: List<Direction?> }
-
-fn position_of(game: Game) -> Position {
-  room = game.room
-  tape = game.tape
-  Position {
-    robot: room.robot,
-    crates: room.crates,
-    collapsed: room.collapsed.sorted_by(spot => (spot.x, spot.y)),
-    cells: tape.cells[tape.head..] + tape.cells[..tape.head],
-  }
-}
 
 // A move, and the index of the one before it. Leads share the beginnings of their trails.
 type Link { move: Move, previous: Int? }
@@ -77,9 +61,7 @@ fn Search.follow(edit self, lead: Lead) {
   least = lead.game.spent
 
   for move in all_moves {
-    if not lead.game.allows(move) { continue }
-    var game = lead.game
-    _ = game.perform(move)
+    game = lead.game.after(move) else continue
     if game.room.status() == :fallen { continue }
     @leads.push(Lead { game, length: lead.length + 1, last_link: @links.size }, is_cheaper)
     @links.push(Link { move, previous: lead.last_link })

@@ -1,0 +1,74 @@
+// What the solver remembers of a game. It skips a game whose position it has already reached as
+// cheaply, so if anything that matters were left out of one, it could miss a way out.
+import ./game { Game, Move }
+import ./grid { Direction, Spot }
+import ./room { Crate, Room }
+import ./tape { Tape }
+
+// All that decides where a game can go next. The cells are listed from the head onward, since it
+// makes no difference which of them is called the first.
+pub type Position {
+  robot: Spot,
+  crates: List<Crate>,
+  collapsed: List<Spot>,
+  cells: List<Direction?>,
+}
+
+pub fn position_of(game: Game) -> Position {
+  room = game.room
+  tape = game.tape
+  Position {
+    robot: room.robot,
+    crates: room.crates,
+    collapsed: room.collapsed.sorted_by(spot => (spot.x, spot.y)),
+    cells: tape.cells[tape.head..] + tape.cells[..tape.head],
+  }
+}
+
+// However play goes on, a game that's skipped can do nothing that the one that was kept can't.
+pub proof fn skipping_loses_nothing(kept: Game, skipped: Game, moves: [Move]) {
+  require kept.room.plan == skipped.room.plan and kept.steps_left() >= skipped.steps_left()
+  require position_of(kept) == position_of(skipped)
+  claim if after_all(kept, moves) is some(a) and after_all(skipped, moves) is some(b) {
+    are_alike(a, b) and a.room.status() == b.room.status() and a.steps_left() >= b.steps_left()
+  }
+
+  if moves.last() is some(last) {
+    earlier = moves[..moves.size - 1]
+    skipping_loses_nothing(kept, skipped, earlier)
+    if after_all(kept, earlier) is some(a) and after_all(skipped, earlier) is some(b) {
+      alike_games_move_alike(a, b, last)
+    }
+  }
+}
+
+spec fn after_all(game: Game, moves: [Move]) -> Game? {
+  last = moves.last() else return game
+  (try after_all(game, moves[..moves.size - 1])).after(last)
+}
+
+spec fn rooms_are_alike(a: Room, b: Room) -> Bool {
+  a.plan == b.plan
+    and a.robot == b.robot
+    and a.crates == b.crates
+    and every spot: Spot { a.collapsed.has(spot) == b.collapsed.has(spot) }
+}
+
+spec fn from_head(tape: Tape) -> [Direction?] { tape.cells[tape.head..] + tape.cells[..tape.head] }
+
+spec fn are_alike(a: Game, b: Game) -> Bool {
+  rooms_are_alike(a.room, b.room) and from_head(a.tape) == from_head(b.tape)
+}
+
+proof fn alike_games_move_alike(a: Game, b: Game, move: Move) {
+  require are_alike(a, b)
+  claim if a.after(move) is some(next_a) and b.after(move) is some(next_b) {
+    are_alike(next_a, next_b)
+  }
+
+  if a.after(move) is some(next_a) and b.after(move) is some(next_b) {
+    prove a.step_for(move) == b.step_for(move)
+    prove from_head(next_a.tape) == from_head(next_b.tape)
+    prove rooms_are_alike(next_a.room, next_b.room)
+  }
+}
