@@ -1,4 +1,5 @@
 import ./attempt { Attempt }
+import ./model { Model }
 import ./solver { Search }
 
 expect [0, 8, 9, 17].map(code) == ["A1", "A9", "B1", "B9"]
@@ -15,6 +16,12 @@ test "every track can be escaped at par, and no cheaper" {
   :found(route) = search.advance(1_000_000) else panic("{track.title} has no way out")
   for move in route.moves { _ = game.perform(move) }
   expect game.room.status() == :escaped and game.spent == track.par
+}
+
+test "the plain model agrees with every par" {
+  set_time_limit(120s)
+  track = tracks[each(0..tracks.size)]
+  expect Model(track).cheapest_escape()?.fresh_steps == track.par
 }
 
 test "no gate can be walked around" {

@@ -92,12 +92,42 @@ pub fn Model.after(self, move: Move) -> Model? {
   next
 }
 
-// A room that's small and crowded, so that its features often meet. It may have no way out, and
-// its par means nothing.
+pub data Cost { fresh_steps: Int, moves: Int }
+
+// Tries every run of moves that has no fresh step, then every run that has one, and so on.
+pub fn Model.cheapest_escape(self) -> Cost? {
+  for charge in 0..=@charge {
+    if fewest_moves(Model { ..self, charge }) is some(moves) {
+      return Cost { fresh_steps: charge, moves }
+    }
+  }
+
+  none
+}
+
+// Unlike the solver, this skips a model only if it has seen one that's the same in every way.
+fn fewest_moves(start: Model) -> Int? {
+  var seen = Set<Model>(), queue = Deque<(Model, Int)>()
+  queue.push_back((start, 0))
+  while queue.pop_front() is some((model, moves)) {
+    if model.status() == :escaped { return moves }
+    for move in every_move {
+      next = model.after(move) else continue
+      if seen.add(next) { queue.push_back((next, moves + 1)) }
+    }
+  }
+
+  none
+}
+
+// A room that's small and crowded, so that its features often meet. A hole or a gate tends to bar
+// the exit, so that the crates matter. It may have no way out, and its par means nothing.
 pub fn random_track(edit rng: Rng, battery: Size) -> Track {
-  var squares = random_symbols(edit rng, "......$$$%%%OO_=#", 10) + "@E".bytes
+  var squares = random_symbols(edit rng, "........$$%%%%O_=#", 10) + "@$".bytes
   rng.shuffle(edit squares)
-  room = squares.chunks(4).map(row => row.utf8_lossy()).join("\n")
+  rows = squares.chunks(4).map(row => row.utf8_lossy())
+  doorstep = random_symbols(edit rng, ".O=", 1).utf8_lossy()
+  room = "{rows[0]}##\n{rows[1]}{doorstep}E\n{rows[2]}##"
   tape = random_symbols(edit rng, "URDL.", 1 + rng.below(4)).utf8_lossy()
   Track { title: "Random", note: "", tape, par: 0, battery, room }
 }

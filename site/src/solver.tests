@@ -1,3 +1,5 @@
+import random { Rng }
+import ./model { Cost, Model, random_move, random_track }
 import ./sketch { read_room, read_tape }
 
 fn solve(room: Str, tape: Str, battery: Size, moves: [Move] = []) -> Finding {
@@ -13,6 +15,12 @@ test "a longer route wins if it takes fewer fresh steps" {
 
 test "of two free routes, the shorter wins" {
   expect solve("@E", "..RL", 1) == :found(Route { undos: 0, moves: [:rewind] })
+}
+
+test "two ways to one square aren't confused if one of them has broken the floor" {
+  // Two plays and two rewinds both end where they began, but the plays take away the way out.
+  finding = solve("%.E.\n@%.%", "RLRU", 0)
+  expect finding == :found(Route { undos: 0, moves: [:rewind, :rewind, :play, :play, :play] })
 }
 
 test "from a dead end, it undoes no more than it has to" {
@@ -33,4 +41,46 @@ test "a search carries on where its last slice stopped" {
   expect finding == :still_looking
   while finding == :still_looking { finding = search.advance(1) }
   expect finding == :found(Route { undos: 0, moves: [:play, :play, :play] })
+}
+
+test "after any play in a random room, it finds as good a way out as a plain search" (seed: u64) {
+  set_time_limit(120s)
+  var rng = random.new(seed)
+  for _ in 0..5 { compare_with_plain_search(edit rng) }
+}
+
+fn compare_with_plain_search(edit rng: Rng) {
+  track = random_track(edit rng, 2)
+  var attempt = Attempt(track.start())
+
+  // These are the games that undo can reach, beginning with the current one.
+  var past: List<Model> = [Model(track)]
+  for _ in 0..rng.below(8) {
+    if not attempt.is_at_start() and rng.chance(0.1) {
+      attempt.restart()
+      past.insert(0, Model(track))
+    }
+
+    move = random_move(edit rng)
+    next = past[0].after(move) else continue
+    past.insert(0, next)
+    _ = attempt.perform(move)
+  }
+
+  var search = Search(attempt)
+  finding = search.advance(1_000_000)
+  undos = past.find_where(plain => plain.cheapest_escape() is not none)
+  expect (finding == :no_way_out) == (undos is none)
+  var plain = past[undos else return]
+  cheapest = plain.cheapest_escape()
+
+  :found(route) = finding else panic("the search didn't finish")
+  expect route.undos == undos
+  expect cheapest
+    == Cost { fresh_steps: route.moves.count(move => move is :fresh(_)), moves: route.moves.size }
+  for move in route.moves {
+    plain = plain.after(move) else panic("the route breaks a rule")
+  }
+
+  expect plain.status() == :escaped
 }
