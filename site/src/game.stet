@@ -88,6 +88,12 @@ pub fn Game.after(self, move: Move) -> Game? {
   moved
 }
 
+// This is none if any of the moves isn't allowed.
+pub spec fn after_all(game: Game, moves: [Move]) -> Game? {
+  last = moves.last() else return game
+  (try after_all(game, moves[..moves.size - 1])).after(last)
+}
+
 // What a move would report.
 pub spec fn Game.stride_for(self, move: Move) -> Stride? {
   var moved = self

@@ -1,6 +1,6 @@
 // What the solver remembers of a game. It skips a game whose position it has already reached as
 // cheaply, so if anything that matters were left out of one, it could miss a way out.
-import ./game { Game, Move }
+import ./game { Game, Move, after_all }
 import ./grid { Direction, Spot }
 import ./room { Crate, Room }
 import ./tape { Tape }
@@ -40,11 +40,6 @@ pub proof fn skipping_loses_nothing(kept: Game, skipped: Game, moves: [Move]) {
       alike_games_move_alike(a, b, last)
     }
   }
-}
-
-spec fn after_all(game: Game, moves: [Move]) -> Game? {
-  last = moves.last() else return game
-  (try after_all(game, moves[..moves.size - 1])).after(last)
 }
 
 spec fn rooms_are_alike(a: Room, b: Room) -> Bool {

@@ -1,7 +1,7 @@
 // Finds the way out that takes the fewest fresh steps, and then the fewest moves. The search goes a
 // slice at a time, so that a page can keep drawing while it runs.
 import ./attempt { Attempt }
-import ./game { Game, Move }
+import ./game { Game, Move, after_all }
 import ./position { Position, position_of }
 
 const all_moves: List<Move> = [
@@ -27,6 +27,24 @@ pub type Search {
   links: List<Link> = [],
   least_spent: Map<Position, Int> = Map(),
 }
+  claim every index, link in @links { is_below(link.previous, index) }
+  // Each lead is the game that its trail really leads to.
+  claim every lead in @leads.items() { is_reached(@attempt.game, @links, lead) }
+
+spec fn is_below(link: Int?, limit: Int) -> Bool {
+  if link is some(index) { 0 <= index < limit } else { true }
+}
+
+spec fn is_reached(start: Game, links: [Link], lead: Lead) -> Bool {
+  is_below(lead.last_link, links.size)
+    and after_all(start, trail(links, lead.last_link)) == lead.game
+}
+
+spec fn trail(links: [Link], last_link: Int?) -> [Move] {
+  index = last_link else return []
+  if not (0 <= index < links.size) { return [] }
+  trail(links[..index], links[index].previous) + [links[index].move]
+}
 
 pub fn Search.new(take attempt: Attempt) -> Search {
   var search = Search { attempt }
@@ -38,6 +56,11 @@ fn Search.start_here(edit self) { @leads.push(Lead { game: @attempt.game }, is_c
 
 // Follows up to this many leads.
 pub fn Search.advance(edit self, effort: Int) -> Finding {
+  // Every move of a route is allowed, and the last one gets the robot out.
+  claim if result is :found(route) {
+    after_all(@attempt.game, route.moves) is some(end) and end.room.status() == :escaped
+  }
+
   for _ in 0..effort {
     if @leads.pop(is_cheaper) is some(lead) {
       if lead.game.room.status() == :escaped { return :found(@route_to(lead)) }
@@ -56,6 +79,8 @@ pub fn Search.advance(edit self, effort: Int) -> Finding {
 }
 
 fn Search.follow(edit self, lead: Lead) {
+  proved require is_reached(@attempt.game, @links, lead)
+
   edit least = @least_spent.get_or_insert(position_of(lead.game), Int.max_value())
   if least <= lead.game.spent { return }
   least = lead.game.spent
@@ -69,8 +94,14 @@ fn Search.follow(edit self, lead: Lead) {
 }
 
 fn Search.route_to(self, lead: Lead) -> Route {
+  proved require is_below(lead.last_link, @links.size)
+  claim result.moves == trail(@links, lead.last_link)
+
   var moves = List<Move>(), link = lead.last_link
   while link is some(index) {
+    invariant is_below(link, @links.size)
+    invariant trail(@links, lead.last_link) == trail(@links, link) + moves.reversed()
+
     moves.push(@links[index].move)
     link = @links[index].previous
   }
