@@ -1,4 +1,4 @@
-import test_tabs { BrowserTab, becomes_true, open_tab, wait }
+import test_tabs { BrowserTab, becomes_true, css, open_tab, wait }
 import ./helpers { key_in, news, open_track }
 
 with test_tabs
@@ -7,6 +7,32 @@ fn hint(tab: BrowserTab) -> Text {
   tab.click("Hint")
   expect becomes_true(10s, () => news(tab) != "Listening to the tape…")
   news(tab)
+}
+
+// Does what a hint says, as a player would who had only its words.
+fn obey(tab: BrowserTab, advice: Str) {
+  (button, count) = match advice.replace(".", "").words().list() {
+    ["Take", steps, _, _, direction] => ("Step {direction}", steps.to_int())
+    [winding, cells, _] => ("{winding}", cells.to_int())
+    [.., "Undo", moves, _] => ("Undo", moves.to_int())
+    else => panic("the hint makes no sense")
+  }
+
+  for _ in 0..(count else panic("the hint has no count")) { tab.click(button) }
+}
+
+// A hint undoes no more than it has to, so a step that was wasted before a dead end stays spent.
+test "hints alone lead to gold from the start, and out of a dead end" {
+  set_time_limit(120s)
+  (opening, award) = each(("", "Gold record!"), ("DDD", "Silver record"))
+  tab = open_track("Be Kind, Rewind")
+  key_in(tab, opening)
+  for _ in 0..20 {
+    if news(tab) == "The robot is out." { break }
+    obey(tab, hint(tab))
+  }
+
+  expect tab.texts(css(".award h3")) == [award]
 }
 
 test "a hint counts down as it's followed" {

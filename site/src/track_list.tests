@@ -36,6 +36,20 @@ test "silver can be bettered, and a worse run doesn't take the gold away" {
   expect tab.name_of(css("[aria-current=true] .disc")) == "gold"
 }
 
+test "a fall earns no record, and an escape earns one for its own track alone" {
+  tab = open_track("Press Play")
+  key_in(tab, "U")
+  expect tab.count(css(".fate-fallen")) == 1 and tab.count(css(".award")) == 0
+  tab.click("Tracks")
+  expect tab.texts(css(".summary")) == ["0 of 18 escaped, 0 gold"]
+
+  tab.click(css(".name", text: "Be Kind, Rewind"))
+  key_in(tab, gold_route)
+  tab.click("Tracks")
+  expect tab.texts(css(".entry small"))[..4] == ["par 3", "par 2", "best 2 · par 2", "par 3"]
+  expect tab.texts(css(".summary")) == ["1 of 18 escaped, 1 gold"]
+}
+
 test "two tabs keep each other's scores, and stay on their own tracks" {
   set_time_limit(120s)
   first = open_tab("/")
