@@ -26,6 +26,7 @@ pub fn position_of(game: Game) -> Position {
 }
 
 // However play goes on, a game that's skipped can do nothing that the one that was kept can't.
+// After the same moves they're still alike, and the one that was kept has no less battery.
 pub proof fn skipping_loses_nothing(kept: Game, skipped: Game, moves: [Move]) {
   require kept.room.plan == skipped.room.plan and kept.steps_left() >= skipped.steps_left()
   require position_of(kept) == position_of(skipped)
@@ -62,6 +63,7 @@ proof fn alike_games_move_alike(a: Game, b: Game, move: Move) {
   }
 
   if a.after(move) is some(next_a) and b.after(move) is some(next_b) {
+    // Both try the same step, which does the same to each tape and to each room.
     prove a.step_for(move) == b.step_for(move)
     prove from_head(next_a.tape) == from_head(next_b.tape)
     prove rooms_are_alike(next_a.room, next_b.room)

@@ -27,6 +27,7 @@ pub type Search {
   links: List<Link> = [],
   least_spent: Map<Position, Int> = Map(),
 }
+  // A trail only leads backward, so it has a beginning.
   claim every index, link in @links { is_below(link.previous, index) }
   // Each lead is the game that its trail really leads to.
   claim every lead in @leads.items() { is_reached(@attempt.game, @links, lead) }
@@ -99,7 +100,6 @@ fn Search.route_to(self, lead: Lead) -> Route {
 
   var moves = List<Move>(), link = lead.last_link
   while link is some(index) {
-    invariant is_below(link, @links.size)
     invariant trail(@links, lead.last_link) == trail(@links, link) + moves.reversed()
 
     moves.push(@links[index].move)
