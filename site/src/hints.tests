@@ -82,3 +82,10 @@ test "the count of undos is right when winding to and fro has repeated a positio
   tab.click("Undo")
   expect news(tab) == "There's no way out from here. Undo 1 move."
 }
+
+test "a key that has nothing to undo, redo or restart doesn't cancel a hint" {
+  tab = open_track("Hidden Track")
+  tab.press("h")
+  tab.press(each("z", "y", "r"))
+  expect becomes_true(10s, () => news(tab) == "Take 1 fresh step right.")
+}
