@@ -35,3 +35,24 @@ pub fn open_track(title: Str) -> BrowserTab {
   tab.click(css(".name", text: title))
   tab
 }
+
+pub table Control | key: Str | button: Str {
+  up              | "up"     | "Step up"
+  down            | "down"   | "Step down"
+  left            | "left"   | "Step left"
+  right           | "right"  | "Step right"
+  play            | "e"      | "Play"
+  rewind          | "q"      | "Rewind"
+  undo            | "z"      | "Undo"
+  redo            | "y"      | "Redo"
+  restart         | "r"      | "Restart"
+}
+
+pub type Presses = List<Control> where it.size <= 12
+
+// What a player can see of the game: the track, the robot, the tape, the battery and the buttons.
+pub fn game_shown(tab: BrowserTab) -> List<Text> {
+  tab.texts(css("h2, .charge"))
+    + [tab.name_of(css(".room")), tab.name_of(css(".cassette"))]
+    + Control.all.filter(control => tab.is_enabled(control.button)).map(control => control.name)
+}
