@@ -1,3 +1,4 @@
+import random
 import test_tabs { BrowserTab, css, open_tab }
 
 // Presses a key for each move: U, R, D and L are fresh steps, > plays and < rewinds.
@@ -48,11 +49,14 @@ pub table Control | key: Str | button: Str {
   restart         | "r"      | "Restart"
 }
 
-pub type Presses = List<Control> where it.size <= 12
+// Opening a tab is slow, so tests make a few long runs of these and not many short ones.
+pub fn random_presses(seed: Int, count: Int) -> List<Control> {
+  var rng = random.new(u64(seed))
+  List.filled_by(count, _ => Control.all[rng.below(Control.all.size)])
+}
 
 // What a player can see of the game: the track, the robot, the tape, the battery and the buttons.
 pub fn game_shown(tab: BrowserTab) -> List<Text> {
-  tab.texts(css("h2, .charge"))
+  tab.texts(css("h2, .charge, .deck button:not([disabled])"))
     + [tab.name_of(css(".room")), tab.name_of(css(".cassette"))]
-    + Control.all.filter(control => tab.is_enabled(control.button)).map(control => control.name)
 }

@@ -37,16 +37,19 @@ pub fn perform(move: Move) {
 }
 
 pub fn undo() {
+  if not @attempt.can_undo() { return }
   @attempt.undo()
   note_change(none)
 }
 
 pub fn redo() {
+  if not @attempt.can_redo() { return }
   @attempt.redo()
   note_change(none)
 }
 
 pub fn restart() {
+  if @attempt.is_at_start() { return }
   @attempt.restart()
   note_change(none)
 }
