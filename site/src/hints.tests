@@ -89,3 +89,11 @@ test "a key that has nothing to undo, redo or restart doesn't cancel a hint" {
   tab.press(each("z", "y", "r"))
   expect becomes_true(10s, () => news(tab) == "Take 1 fresh step right.")
 }
+
+test "a hint that's asked for just after a move has canceled one still comes" {
+  tab = open_track("Hidden Track")
+  tab.press("h")
+  key_in(tab, "R")
+  tab.press("h")
+  expect becomes_true(10s, () => news(tab) == "Rewind 15 cells.")
+}
