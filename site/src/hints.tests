@@ -1,10 +1,14 @@
 import test_tabs { BrowserTab, becomes_true, css, open_tab, wait }
-import ./helpers { key_in, news, open_track }
+import ./helpers { key_in, news, open_track, random_presses }
 
 with test_tabs
 
 fn hint(tab: BrowserTab) -> Text {
   tab.click("Hint")
+  once_answered(tab)
+}
+
+fn once_answered(tab: BrowserTab) -> Text {
   expect becomes_true(10s, () => news(tab) != "Listening to the tape…")
   news(tab)
 }
@@ -96,4 +100,20 @@ test "a hint that's asked for just after a move has canceled one still comes" {
   key_in(tab, "R")
   tab.press("h")
   expect becomes_true(10s, () => news(tab) == "Rewind 15 cells.")
+}
+
+test "however hastily hints are asked for, the last is answered as if it were the only one" {
+  set_time_limit(120s)
+  presses = random_presses(each(0..3), 15)
+  calm = open_track("Heavy Metal")
+  hasty = open_track("Heavy Metal")
+  for burst in presses.chunks(3) {
+    for control in burst {
+      hasty.press("h")
+      for tab in [hasty, calm] { tab.press(control.key) }
+    }
+
+    hasty.press("h")
+    expect hint(calm) == once_answered(hasty)
+  }
 }
