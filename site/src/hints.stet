@@ -12,17 +12,20 @@ type Cue { game: Game, words: Text }
 // One hint covers a run of the same move, and counts down for as long as it's followed.
 var cues: List<Cue> = []
 
-pub live advice: Text? = if ask.running {
+pub live advice: Text? = if work_out.running_for(player.beat) {
   "Listening to the tape…"
 } else {
   @cues.first_where(cue => cue.game == player.current)?.words
 }
 
-pub action ask() {
-  skip if running
+pub fn ask() {
+  if player.status != :escaped { work_out(player.beat) }
+}
 
-  if player.status == :escaped { return }
-  asked_at = player.beat
+// A search that's out of date may not have stopped yet, and mustn't hold up a new one.
+action work_out(asked_at: Int) {
+  skip if running for asked_at
+
   var search = Search(player.attempt)
 
   // Any move makes the search out of date.
