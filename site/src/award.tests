@@ -1,5 +1,5 @@
 import test_tabs { css, wait }
-import ./helpers { key_in, open_track }
+import ./helpers { game_shown, key_in, open_track }
 
 with test_tabs
 
@@ -14,4 +14,29 @@ test "one press too many on Play doesn't skip the award and leave the track" {
 
   expect tab.texts(css("h2")) == ["A1 Press Play"]
   expect tab.texts(css(".award h3")) == ["Gold record!"]
+}
+
+// The card has faded in after 750 ms. Until then, any press was meant for the game.
+test "no kind of award takes a press before it's in sight, and each does afterward" {
+  set_time_limit(120s)
+  (title, route, way_on) = each(
+    ("Press Play", "RRU>>>>>>>>", "Next track"),
+    ("Be Kind, Rewind", "RUR>><<<<<<<<<<<", "Next track"),
+    ("Hidden Track", "R<<<<<<<<<<<<<<<>>>R>>>>>>>>><<<<<<<<", "See your records"),
+  )
+  tab = open_track(title)
+  key_in(tab, route)
+  tab.press("z")
+
+  // The robot escapes again, by a button that has the focus.
+  tab.click("Redo")
+  escaped = game_shown(tab)
+  for _ in 0..8 {
+    for key in ["space", "enter"] { tab.press(key) }
+    expect game_shown(tab) == escaped and tab.count(css("dialog")) == 0
+    expect tab.count(css(".award button:not([disabled])")) == 0
+    wait(100ms)
+  }
+
+  expect tab.is_focused(way_on) and tab.count(css(".award button[disabled]")) == 0
 }
