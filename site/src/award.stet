@@ -5,10 +5,20 @@ import ./player
 import ./saved
 import ./scores { medal_for }
 
+// This is how long award.css takes to bring the card in.
+const arrival_time = 750ms
+
 pub view Award(on.show_tracks) {
+  var has_arrived = false
   live spent = player.current.spent
   live medal = medal_for(player.track, @spent)
   live next = player.track_index + 1
+
+  // A press that comes before the card can be seen was meant for the game.
+  task arrive {
+    await sleep(arrival_time)
+    @has_arrived = true
+  }
 
   <section class="award" aria-label="Escaped">
     <Disc medal={@medal} size={88}/>
@@ -24,15 +34,29 @@ pub view Award(on.show_tracks) {
       }
     </p>
     if @next < album.tracks.size {
-      <button class="primary" autofocus on.click={player.open_track(@next)}>
+      <button
+        class="primary"
+        disabled={not @has_arrived}
+        autofocus={@has_arrived}
+        on.click={player.open_track(@next)}
+      >
         if @next == album.side_b_start { "Flip to side B" } else { "Next track" }
       </button>
     } else {
       <p>"That's the end of the tape: {saved.results.summary(album.tracks)}."</p>
-      <button class="primary" autofocus on.click={on.show_tracks()}>"See your records"</button>
+      <button
+        class="primary"
+        disabled={not @has_arrived}
+        autofocus={@has_arrived}
+        on.click={on.show_tracks()}
+      >
+        "See your records"
+      </button>
     }
     if @medal == :silver {
-      <button class="link" on.click={player.restart()}>"Try for gold"</button>
+      <button class="link" disabled={not @has_arrived} on.click={player.restart()}>
+        "Try for gold"
+      </button>
     }
   </section>
 }

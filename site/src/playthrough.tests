@@ -1,5 +1,5 @@
 // Spoilers! These routes were found by a separate program, so they check the rules and the solver.
-import test_tabs { css, open_tab }
+import test_tabs { css, open_tab, wait }
 import ./helpers { is_drawn_at, key_in, news, open_track, square_shows }
 
 with test_tabs
@@ -32,6 +32,7 @@ test "the whole cassette can be played for gold" {
   for index, route in routes {
     key_in(tab, route)
     expect tab.texts(css(".award h3")) == ["Gold record!"]
+    wait(1s)
     tab.click(match index {
       8 => "Flip to side B"
       17 => "See your records"

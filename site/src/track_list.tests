@@ -1,4 +1,4 @@
-import test_tabs { css, open_blank_tab, open_tab }
+import test_tabs { css, open_blank_tab, open_tab, wait }
 import ./helpers { is_drawn_at, key_in, open_track }
 
 with test_tabs
@@ -10,6 +10,7 @@ test "an escape at par is gold, and leads on to a clean track" {
   tab = open_tab("/")
   key_in(tab, "RRU>>>>>>>>")
   expect tab.texts(css(".award p")) == ["Out in 3 fresh steps. Nobody could use fewer."]
+  wait(1s)
   tab.press("enter")
   expect tab.texts(css("h2")) == ["A2 Wall of Sound"]
   expect tab.count(css(".award")) == 0 and tab.is_disabled("Undo")
@@ -26,6 +27,7 @@ test "silver can be bettered, and a worse run doesn't take the gold away" {
   expect tab.texts(css(".summary")) == ["1 of 18 escaped, 0 gold"]
   tab.click("Close")
 
+  wait(1s)
   tab.click("Try for gold")
   key_in(tab, gold_route)
   tab.click("Restart")
