@@ -1,0 +1,38 @@
+import test_tabs { BrowserTab, css, open_blank_tab }
+import ./helpers { key_in, open_track }
+
+with test_tabs
+
+// A crash takes the latest writes to :local, and leaves the browser's other storage.
+fn crash(tab: BrowserTab, scores_on_disk: Text?) {
+  tab.store(:local, "scores", scores_on_disk)
+  tab.reload()
+}
+
+fn record_shown(tab: BrowserTab) -> List<Text> {
+  tab.click("Tracks")
+  shown = tab.texts(css(".summary, [aria-current=true] small"))
+  tab.click("Close")
+  shown
+}
+
+// What's on disk at the start was written by a build that kept its records only in :local.
+test "after a crash, each track has the best of its old record and its new one" {
+  set_time_limit(120s)
+  (old_best, route, best, golds) = each(
+    ("", "RUR>><<<<<<<<<<<", 3, 1),
+    (`,"Be Kind, Rewind":3`, "RU>>><<<<<<<<<<<", 2, 2),
+    (`,"Be Kind, Rewind":2`, "RUR>><<<<<<<<<<<", 2, 2),
+  )
+  on_disk = `{"best":{"Filler":3` + old_best + "}}"
+  open_blank_tab().store(:local, "scores", on_disk)
+  tab = open_track("Be Kind, Rewind")
+  key_in(tab, route)
+  expected: List<Text> = ["2 of 18 escaped, {golds} gold", "best {best} · par 2"]
+  expect record_shown(tab) == expected
+
+  // That build can still read the new record, if it's ever put back.
+  expect tab.stored(:local, "scores") == `{"best":{"Filler":3,"Be Kind, Rewind":` + "{best}}}"
+  crash(tab, on_disk)
+  expect record_shown(tab) == expected
+}
