@@ -21,6 +21,17 @@ pub fn Scores.add(edit self, title: Str, spent: Int) {
   if spent < fewest { fewest = spent }
 }
 
+pub fn best_of(a: Scores, b: Scores) -> Scores {
+  // No score is lost or made worse, and none is invented.
+  claim every title, steps in a.best { result.best.get(title) is some(kept) and kept <= steps }
+  claim every title, steps in b.best { result.best.get(title) is some(kept) and kept <= steps }
+  claim every title, kept in result.best { a.best.get(title) == kept or b.best.get(title) == kept }
+
+  var both = a
+  for title, steps in b.best { both.add(title, steps) }
+  both
+}
+
 pub fn medal_for(track: Track, spent: Int) -> Medal {
   claim result != :unplayed and (result == :gold) == (spent <= track.par)
 
