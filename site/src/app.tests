@@ -22,20 +22,18 @@ test "the keys step, play and rewind" {
 }
 
 test "W, A, S and D take steps, and Z, Y and R undo, redo and restart" {
+  (key, step) = each(("w", "up"), ("a", "left"), ("s", "down"), ("d", "right"))
+  recorded = "The tape reads {step}, blank, blank. The head is on cell 2."
   tab = open_tab("/")
   tab.click("Mute")
-  for (key, step) in [("w", "up"), ("a", "left"), ("s", "down"), ("d", "right")] {
-    recorded = "The tape reads {step}, blank, blank. The head is on cell 2."
-    tab.press(key)
-    expect tab.name_of(css(".cassette")) == recorded
-    tab.press("z")
-    expect tab.is_disabled("Undo")
-    tab.press("y")
-    expect tab.name_of(css(".cassette")) == recorded
-    tab.press("r")
-    expect tab.is_disabled("Restart") and tab.is_disabled("Redo")
-    tab.reload()
-  }
+  tab.press(key)
+  expect tab.name_of(css(".cassette")) == recorded
+  tab.press("z")
+  expect tab.is_disabled("Undo")
+  tab.press("y")
+  expect tab.name_of(css(".cassette")) == recorded
+  tab.press("r")
+  expect tab.is_disabled("Restart") and tab.is_disabled("Redo")
 }
 
 test "muting lasts through a reload" {

@@ -6,6 +6,8 @@ import ./game { Game, Move, Stride }
 // This is days of winding, so nobody runs out of undo.
 const most_undos = 1_000_000
 
+pub type Action = make(Move) | undo | redo | restart
+
 pub type Attempt { pub readonly game: Game, start: Game, history: undo.History<Game> }
   claim @history.max_steps > 0
 
@@ -63,6 +65,28 @@ pub fn Attempt.restart(edit self) {
   if @is_at_start() { return }
   @history.record(@game)
   @game = @start
+}
+
+pub fn Attempt.allows(self, action: Action) -> Bool {
+  match action {
+    :make(move) => @game.allows(move)
+    :undo => @can_undo()
+    :redo => @can_redo()
+    :restart => not @is_at_start()
+  }
+}
+
+pub fn Attempt.act(edit self, action: Action) -> Stride? {
+  require @allows(action)
+
+  match action {
+    :make(move) => return @perform(move)
+    :undo => @undo()
+    :redo => @redo()
+    :restart => @restart()
+  }
+
+  none
 }
 
 spec fn after_undo(attempt: Attempt) -> Attempt {

@@ -41,8 +41,6 @@ test "undo reaches back through thousands of moves" {
   expect attempt.is_at_start()
 }
 
-type Action = make(Move) | undo | redo | restart
-
 // The model is a list of games, with a finger on the current one.
 test "any mix of moves, undos, redos and restarts matches a plain list" (actions: List<Action>) {
   var attempt = begin()

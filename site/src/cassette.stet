@@ -16,7 +16,7 @@ const glide_ms = 55.0
 type Grip { pointer: Int, crank: Crank = Crank {} }
 
 pub view Cassette() {
-  var wound = 0.0
+  var wound = F64(player.current.counter)
   var grip: Grip? = none
   live tape = player.current.tape
   live goal = F64(player.current.counter) + (@grip?.crank.twist else 0.0)

@@ -97,13 +97,13 @@ view WindButton(move: Move, label: Str, shortcut: Str, children: view()) {
 
 pub view Tools() {
   <div class="tools">
-    <button class="ghost" disabled={not player.attempt.can_undo()} on.click={player.undo()}>
+    <button class="ghost" disabled={not player.visit.attempt.can_undo()} on.click={player.undo()}>
       <Icon name={icons.undo_2}/>"Undo"
     </button>
-    <button class="ghost" disabled={not player.attempt.can_redo()} on.click={player.redo()}>
+    <button class="ghost" disabled={not player.visit.attempt.can_redo()} on.click={player.redo()}>
       <Icon name={icons.redo_2}/>"Redo"
     </button>
-    <button class="ghost" disabled={player.attempt.is_at_start()} on.click={player.restart()}>
+    <button class="ghost" disabled={player.visit.attempt.is_at_start()} on.click={player.restart()}>
       <Icon name={icons.refresh_cw}/>"Restart"
     </button>
     <button class="ghost" disabled={player.status == :escaped} on.click={hints.ask()}>

@@ -26,7 +26,7 @@ pub fn ask() {
 action work_out(asked_at: Int) {
   skip if running for asked_at
 
-  var search = Search(player.attempt)
+  var search = Search(player.visit.attempt)
 
   // Any move makes the search out of date.
   while player.beat == asked_at {
@@ -47,7 +47,7 @@ action work_out(asked_at: Int) {
 }
 
 fn cues_to_undo(undos: Int) -> List<Cue> {
-  var attempt = copy player.attempt, found = List<Cue>()
+  var attempt = copy player.visit.attempt, found = List<Cue>()
   for left in reverse 1..=undos {
     words = "There's no way out from here. Undo {left.with_noun("move", "moves")}."
     found.push(Cue { game: attempt.game, words })

@@ -1,57 +1,56 @@
 // The track that's being played, and all that the player can do to it.
 import ./album
-import ./attempt { Attempt }
+import ./attempt { Action }
 import ./game { Move, Stride }
 import ./saved
 import ./speaker
 import ./tunes
+import ./visit { Visit, resume }
 
 pub data Report { move: Move, stride: Stride? }
 
 pub var track_index = saved.last_track()
-pub var attempt = Attempt(album.tracks[@track_index].start())
+pub var visit = saved_visit(@track_index)
 
 // What the robot just did, and a count of changes by which a view can start an animation over.
 pub var report: Report? = none
 pub var beat = 0
 
 pub live track = album.tracks[@track_index]
-pub live current = @attempt.game
+pub live current = @visit.attempt.game
 pub live status = @current.room.status()
 
 // Picking the track that's already under way carries on with it.
 pub fn open_track(index: Int) {
   if index == @track_index and @status != :escaped { return }
   @track_index = index
-  @attempt = Attempt(@track.start())
+  @visit = saved_visit(index)
   saved.set_last_track(index)
   note_change(none)
 }
 
-pub fn perform(move: Move) {
-  if not @current.allows(move) { return }
-  stride = @attempt.perform(move)
-  note_change(Report { move, stride })
-  speaker.sound(tunes.notes_for(move, stride, @status))
+fn saved_visit(index: Int) -> Visit {
+  opened = album.tracks[index]
+  resume(opened.start(), saved.journal(opened.title))
+}
+
+pub fn perform(move: Move) { act(:make(move)) }
+pub fn undo() { act(:undo) }
+pub fn redo() { act(:redo) }
+pub fn restart() { act(:restart) }
+
+fn act(action: Action) {
+  if not @visit.attempt.allows(action) { return }
+  stride = @visit.act(action)
+  if action is :make(move) {
+    note_change(Report { move, stride })
+    speaker.sound(tunes.notes_for(move, stride, @status))
+  } else {
+    note_change(none)
+  }
+
   if @status == :escaped { saved.add_score(@track.title, @current.spent) }
-}
-
-pub fn undo() {
-  if not @attempt.can_undo() { return }
-  @attempt.undo()
-  note_change(none)
-}
-
-pub fn redo() {
-  if not @attempt.can_redo() { return }
-  @attempt.redo()
-  note_change(none)
-}
-
-pub fn restart() {
-  if @attempt.is_at_start() { return }
-  @attempt.restart()
-  note_change(none)
+  saved.set_journal(@track.title, @visit.journal())
 }
 
 fn note_change(latest: Report?) {

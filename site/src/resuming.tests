@@ -50,3 +50,44 @@ test "any play goes just as it would have, however often the player leaves and c
     expect game_shown(restless) == game_shown(steady)
   }
 }
+
+test "two tabs keep each other's rooms, and on one track the last to move is kept" {
+  first = open_track("Filler")
+  second = open_track("Duet")
+  for moves in ["R", ">", "<"] {
+    for tab in [first, second] { key_in(tab, moves) }
+  }
+
+  (filler, duet) = (game_shown(first), game_shown(second))
+  pick(first, "Duet")
+  expect game_shown(first) == duet
+  key_in(first, "<<")
+  expect game_shown(second) == duet
+  pick(second, "Filler")
+  expect game_shown(second) == filler
+  pick(second, "Duet")
+  expect game_shown(second) == game_shown(first)
+}
+
+test "a room that was escaped begins again, and one with the escape undone doesn't" {
+  tab = open_track("Press Play")
+  start = game_shown(tab)
+  key_in(tab, "RRU>>>>>>>>")
+  tab.press("z")
+  tab.reload()
+  tab.click("Redo")
+  expect tab.texts(css(".award h3")) == ["Gold record!"]
+  tab.reload()
+  expect game_shown(tab) == start
+}
+
+test "with no room to save, play goes on and other tracks can still be looked at" {
+  tab = open_track("Filler")
+  tab.set_storage_full(true)
+  key_in(tab, "RD")
+  before = game_shown(tab)
+  expect tab.texts(css(".charge")) == ["2 steps left"]
+  pick(tab, "Duet")
+  pick(tab, "Filler")
+  expect game_shown(tab) == before
+}

@@ -1,12 +1,20 @@
 // What the browser keeps between visits.
+import json { Json }
 import storage
 import ./album
 import ./scores { Scores, best_of }
+
+// The latest visit to each track, as visit.stet writes it down.
+data Journals { by_title: Map<Text, Text> = Map() }
+Journals is Json
 
 // Scores are kept twice. Only :unsent outlasts a crash, and older builds know only the first slot.
 live score_slot = storage.slot("scores", Scores {})
 live safe_score_slot = storage.slot("safe_scores", Scores {}, area: :unsent)
 live bookmark = storage.slot<Text>("track", "")
+
+// A journal is saved at every move, which is too often for a notice if the browser has no room.
+live journals = storage.slot("journals", Journals {}, shows_notice: false)
 live mute_switch = storage.slot("muted", false)
 
 pub live results = best_of(@score_slot.value, @safe_score_slot.value)
@@ -17,6 +25,12 @@ pub fn toggle_mute() { @mute_switch.set(not @is_muted) }
 pub fn add_score(title: Str, spent: Int) {
   @score_slot.change(it => it.add(title, spent))
   @safe_score_slot.change(it => it.add(title, spent))
+}
+
+pub fn journal(title: Str) -> Text { @journals.value.by_title.get(title) else "" }
+
+pub fn set_journal(title: Str, letters: Str) {
+  @journals.change(it => it.by_title[title] = letters)
 }
 
 pub fn set_last_track(index: Int) { @bookmark.set(album.tracks[index].title) }

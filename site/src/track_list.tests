@@ -76,6 +76,7 @@ test "the page starts afresh if what was saved makes no sense" {
   tab = open_blank_tab()
   tab.store(:local, "track", `"No Such Song"`)
   tab.store(:local, "scores", "[")
+  tab.store(:local, "journals", "[")
   tab.visit("/")
   expect tab.texts(css("h2")) == ["A1 Press Play"]
 }

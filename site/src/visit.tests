@@ -1,0 +1,21 @@
+import ./sketch { read_room, read_tape }
+
+fn corridor() -> Game { Game(read_room("O.@.E"), read_tape(".."), 3) }
+
+test "a journal brings back the whole visit, unless the robot is out" (actions: List<Action>) {
+  visit = Visit(corridor(), actions)
+  is_out = visit.attempt.game.room.status() == :escaped
+  expect resume(corridor(), visit.journal()) == if is_out { Visit(corridor(), []) } else { visit }
+}
+
+test "the letters that people have saved keep their meanings" {
+  expect resume(corridor(), "UDLzyrR<>").actions == [
+    :make(:fresh(:up)), :make(:fresh(:down)), :make(:fresh(:left)), :undo, :redo, :restart,
+    :make(:fresh(:right)), :make(:rewind), :make(:play),
+  ]
+}
+
+test "what's unknown, or no longer allowed, is passed over" {
+  expect resume(corridor(), "zyr?UéUUU>").journal() == "UUU>"
+  expect resume(corridor(), "LL<z").journal() == "LLz"
+}
