@@ -26,3 +26,9 @@ test "the room and every button fit on the screen together" {
   expect tools.y + tools.height <= F64(height)
   expect tab.bounding_box(css(".room")).height >= 150.0
 }
+
+test "nothing is cut off on a screen that's 320 pixels wide" {
+  tab = open_tab("/")
+  tab.resize(320, 640)
+  expect not tab.overflows_horizontally(css("html"))
+}
