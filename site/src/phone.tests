@@ -1,4 +1,4 @@
-import test_tabs { css, open_tab }
+import test_tabs { BoundingBox, css, open_tab }
 import ./helpers { is_drawn_at, open_track }
 
 with test_tabs
@@ -31,4 +31,23 @@ test "nothing is cut off on a screen that's 320 pixels wide" {
   tab = open_tab("/")
   tab.resize(320, 640)
   expect not tab.overflows_horizontally(css("html"))
+}
+
+// Two-Step has the longest battery, and the other widths are on each side of a change of layout.
+test "at any width from 320 pixels, every button is on the screen and nothing spills out" {
+  set_time_limit(120s)
+  tab = open_track("Two-Step")
+  for width in [320, 330, 340, 352, 353, 360, 576, 577, 896, 897] {
+    for height in [560, 1000] {
+      tab.resize(width, height)
+      expect not tab.overflows_horizontally(css("html"))
+      panel = tab.bounding_box(css(".panel"))
+      expect tab.bounding_boxes(css("button")).all(box => is_across(box, 0.0, F64(width)))
+      expect tab.bounding_boxes(css(".bank")).all(box => is_across(box, panel.x, panel.width))
+    }
+  }
+}
+
+fn is_across(box: BoundingBox, left: F64, width: F64) -> Bool {
+  left <= box.x and box.x + box.width <= left + width
 }
