@@ -59,6 +59,11 @@ kbd { border: 1px solid #1b183055; color: inherit; background: none; box-shadow:
   .bank { gap: 0.35rem }
 }
 
+@media (max-width: 22rem) {
+  .panel { gap: 0.5rem; padding-inline: 0.5rem; font-size: 0.85rem }
+  .tools button { padding-inline: 0.3rem }
+}
+
 @media (hover: none) {
   kbd { display: none }
 }
