@@ -9,7 +9,7 @@ const most_undos = 1_000_000
 pub type Action = make(Move) | undo | redo | restart
 
 pub type Attempt { pub readonly game: Game, start: Game, history: undo.History<Game> }
-  claim @history.max_steps > 0
+  claim @history.max_steps == most_undos
 
 pub fn Attempt.new(take start: Game) -> Attempt {
   claim result.game == start and result.start == start
@@ -31,6 +31,7 @@ pub fn Attempt.perform(edit self, move: Move) -> Stride? {
 
   // An undo restores the room, the recording, the head and the battery.
   claim @can_undo() and after_undo(self).game == old @game
+  claim keeps_earlier_undo(old self, self)
 
   // A redo can't jump to a line of play that the player has left.
   claim not @can_redo()
@@ -41,10 +42,12 @@ pub fn Attempt.perform(edit self, move: Move) -> Stride? {
 
 pub fn Attempt.undo(edit self) {
   claim @start == old @start
+
+  // A redo brings back the history too, so any run of undos can be taken back.
   claim if old @can_undo() {
-    @can_redo() and after_redo(self).game == old @game
+    @can_redo() and after_redo(self) == old self
   } else {
-    @game == old @game
+    self == old self
   }
 
   @history.undo(edit @game)
@@ -52,7 +55,9 @@ pub fn Attempt.undo(edit self) {
 
 pub fn Attempt.redo(edit self) {
   claim @start == old @start
-  claim old @can_redo() or @game == old @game
+
+  // Undo's claim says what a redo brings back.
+  claim if old @can_redo() { @can_undo() } else { self == old self }
 
   @history.redo(edit @game)
 }
@@ -60,7 +65,14 @@ pub fn Attempt.redo(edit self) {
 // A restart can be undone too, so a slip of the finger loses nothing.
 pub fn Attempt.restart(edit self) {
   claim @game == old @start and @start == old @start
-  claim old @game == @start or (@can_undo() and after_undo(self).game == old @game)
+  claim if old @game == @start {
+    self == old self
+  } else {
+    @can_undo()
+      and after_undo(self).game == old @game
+      and keeps_earlier_undo(old self, self)
+      and not @can_redo()
+  }
 
   if @is_at_start() { return }
   @history.record(@game)
@@ -68,6 +80,12 @@ pub fn Attempt.restart(edit self) {
 }
 
 pub fn Attempt.allows(self, action: Action) -> Bool {
+  // An undo, a redo or a restart is allowed exactly when it would change something.
+  claim if action == :undo { result == (after_undo(self) != self) }
+  claim if action == :redo { result == (after_redo(self) != self) }
+  claim if action == :restart { result == (@game != @start) }
+  claim if action is :make(move) { result == @game.allows(move) }
+
   match action {
     :make(move) => @game.allows(move)
     :undo => @can_undo()
@@ -78,6 +96,14 @@ pub fn Attempt.allows(self, action: Action) -> Bool {
 
 pub fn Attempt.act(edit self, action: Action) -> Stride? {
   require @allows(action)
+  claim match action {
+    :make(move) => (old @game).after(move) == @game and (old @game).stride_for(move) == result
+    :undo => self == after_undo(old self)
+    :redo => self == after_redo(old self)
+    :restart => @game == old @start
+  }
+
+  claim action is :undo | :redo or (@can_undo() and after_undo(self).game == old @game)
 
   match action {
     :make(move) => return @perform(move)
@@ -89,7 +115,12 @@ pub fn Attempt.act(edit self, action: Action) -> Stride? {
   none
 }
 
-spec fn after_undo(attempt: Attempt) -> Attempt {
+// A second undo goes where the first one used to.
+spec fn keeps_earlier_undo(earlier: Attempt, later: Attempt) -> Bool {
+  after_undo(after_undo(later)).game == after_undo(earlier).game
+}
+
+pub spec fn after_undo(attempt: Attempt) -> Attempt {
   var undone = attempt
   undone.undo()
   undone
