@@ -120,10 +120,14 @@ spec fn keeps_earlier_undo(earlier: Attempt, later: Attempt) -> Bool {
   after_undo(after_undo(later)).game == after_undo(earlier).game
 }
 
-pub spec fn after_undo(attempt: Attempt) -> Attempt {
+spec fn after_undo(attempt: Attempt) -> Attempt {
   var undone = attempt
   undone.undo()
   undone
+}
+
+pub spec fn after_undos(attempt: Attempt, times: Int) -> Attempt {
+  if times <= 0 { attempt } else { after_undo(after_undos(attempt, times - 1)) }
 }
 
 spec fn after_redo(attempt: Attempt) -> Attempt {

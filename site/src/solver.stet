@@ -1,6 +1,6 @@
 // Finds the way out that takes the fewest fresh steps, and then the fewest moves. The search goes a
 // slice at a time, so that a page can keep drawing while it runs.
-import ./attempt { Attempt }
+import ./attempt { Attempt, after_undos }
 import ./game { Game, Move, after_all }
 import ./position { Position, position_of }
 
@@ -48,6 +48,8 @@ spec fn trail(links: [Link], last_link: Int?) -> [Move] {
 }
 
 pub fn Search.new(take attempt: Attempt) -> Search {
+  claim result.attempt == attempt and result.undos == 0
+
   var search = Search { attempt }
   search.start_here()
   search
@@ -62,7 +64,16 @@ pub fn Search.advance(edit self, effort: Int) -> Finding {
     after_all(@attempt.game, route.moves) is some(end) and end.room.status() == :escaped
   }
 
+  // The route starts where the player gets to by undoing as often as it says.
+  claim @undos >= old @undos and @attempt == after_undos(old @attempt, @undos - old @undos)
+  claim if result is :found(route) { route.undos == @undos }
+
+  // It doesn't give up while there's a move to undo.
+  claim result != :no_way_out or not @attempt.can_undo()
+
   for _ in 0..effort {
+    invariant @undos >= old @undos and @attempt == after_undos(old @attempt, @undos - old @undos)
+
     if @leads.pop(is_cheaper) is some(lead) {
       if lead.game.room.status() == :escaped { return :found(@route_to(lead)) }
       @follow(lead)
