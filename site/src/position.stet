@@ -34,6 +34,11 @@ pub proof fn skipping_loses_nothing(kept: Game, skipped: Game, moves: [Move]) {
     are_alike(a, b) and a.room.status() == b.room.status() and a.steps_left() >= b.steps_left()
   }
 
+  // So the next move is never one that only the skipped game allows.
+  claim if after_all(kept, moves) is some(a) and after_all(skipped, moves) is some(b) {
+    every move: Move { a.allows(move) or not b.allows(move) }
+  }
+
   if moves.last() is some(last) {
     earlier = moves[..moves.size - 1]
     skipping_loses_nothing(kept, skipped, earlier)
