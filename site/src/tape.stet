@@ -7,6 +7,7 @@ pub type Tape { pub readonly cells: List<Direction?>, pub readonly head: Int }
 
 pub fn Tape.new(take cells: List<Direction?>) -> Tape {
   require not cells.is_empty()
+  claim result.cells == cells and result.head == 0
 
   Tape { cells, head: 0 }
 }
