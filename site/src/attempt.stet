@@ -65,14 +65,7 @@ pub fn Attempt.redo(edit self) {
 // A restart can be undone too, so a slip of the finger loses nothing.
 pub fn Attempt.restart(edit self) {
   claim @game == old @start and @start == old @start
-  claim if old @game == @start {
-    self == old self
-  } else {
-    @can_undo()
-      and after_undo(self).game == old @game
-      and keeps_earlier_undo(old self, self)
-      and not @can_redo()
-  }
+  claim if old @game == @start { self == old self } else { is_one_step_on(old self, self) }
 
   if @is_at_start() { return }
   @history.record(@game)
@@ -103,7 +96,8 @@ pub fn Attempt.act(edit self, action: Action) -> Stride? {
     :restart => @game == old @start
   }
 
-  claim action is :undo | :redo or (@can_undo() and after_undo(self).game == old @game)
+  claim @start == old @start
+  claim action is :undo | :redo or is_one_step_on(old self, self)
 
   match action {
     :make(move) => return @perform(move)
@@ -113,6 +107,13 @@ pub fn Attempt.act(edit self, action: Action) -> Stride? {
   }
 
   none
+}
+
+spec fn is_one_step_on(earlier: Attempt, later: Attempt) -> Bool {
+  later.can_undo()
+    and after_undo(later).game == earlier.game
+    and keeps_earlier_undo(earlier, later)
+    and not later.can_redo()
 }
 
 // A second undo goes where the first one used to.
