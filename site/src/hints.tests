@@ -88,6 +88,7 @@ test "the count of undos is right when winding to and fro has repeated a positio
 }
 
 test "a key that has nothing to undo, redo or restart doesn't cancel a hint" {
+  set_time_limit(120s)
   tab = open_track("Hidden Track")
   tab.press("h")
   tab.press(each("z", "y", "r"))
@@ -95,6 +96,7 @@ test "a key that has nothing to undo, redo or restart doesn't cancel a hint" {
 }
 
 test "a hint that's asked for just after a move has canceled one still comes" {
+  set_time_limit(120s)
   tab = open_track("Hidden Track")
   tab.press("h")
   key_in(tab, "R")

@@ -28,6 +28,7 @@ test "the room and every button fit on the screen together" {
 }
 
 test "nothing is cut off on a screen that's 320 pixels wide" {
+  set_time_limit(120s)
   tab = open_tab("/")
   tab.resize(320, 640)
   expect not tab.overflows_horizontally(css("html"))

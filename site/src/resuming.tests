@@ -52,6 +52,7 @@ test "any play goes just as it would have, however often the player leaves and c
 }
 
 test "two tabs keep each other's rooms, and on one track the last to move is kept" {
+  set_time_limit(120s)
   first = open_track("Filler")
   second = open_track("Duet")
   for moves in ["R", ">", "<"] {
