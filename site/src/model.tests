@@ -105,6 +105,12 @@ pub fn Model.cheapest_escape(self) -> Cost? {
   none
 }
 
+// Whether some way out would bring the fresh steps, counting those already spent, to par or less.
+pub fn Model.can_earn_gold(self, track: Track) -> Bool {
+  charge = track.par - (track.battery - @charge)
+  charge >= 0 and fewest_moves(Model { ..self, charge }) is not none
+}
+
 // Unlike the solver, this skips a model only if it has seen one that's the same in every way.
 fn fewest_moves(start: Model) -> Int? {
   var seen = Set<Model>(), queue = Deque<(Model, Int)>()

@@ -22,6 +22,7 @@ fn is_cheaper(a: Lead, b: Lead) -> Bool { (a.game.spent, a.length) < (b.game.spe
 
 pub type Search {
   attempt: Attempt,
+  budget: Int,
   undos: Int = 0,
   leads: Heap<Lead> = Heap(),
   links: List<Link> = [],
@@ -47,10 +48,11 @@ spec fn trail(links: [Link], last_link: Int?) -> [Move] {
   trail(links[..index], links[index].previous) + [links[index].move]
 }
 
-pub fn Search.new(take attempt: Attempt) -> Search {
-  claim result.attempt == attempt and result.undos == 0
+// A way out counts only if its fresh steps, with those already spent, are within the budget.
+pub fn Search.new(take attempt: Attempt, budget: Int = Int.max_value()) -> Search {
+  claim result.attempt == attempt and result.budget == budget and result.undos == 0
 
-  var search = Search { attempt }
+  var search = Search { attempt, budget }
   search.start_here()
   search
 }
@@ -59,10 +61,14 @@ fn Search.start_here(edit self) { @leads.push(Lead { game: @attempt.game }, is_c
 
 // Follows up to this many leads.
 pub fn Search.advance(edit self, effort: Int) -> Finding {
-  // Every move of a route is allowed, and the last one gets the robot out.
+  // Every move of a route is allowed, and the last one gets the robot out, within the budget.
   claim if result is :found(route) {
-    after_all(@attempt.game, route.moves) is some(end) and end.room.status() == :escaped
+    after_all(@attempt.game, route.moves) is some(end)
+      and end.room.status() == :escaped
+      and end.spent <= @budget
   }
+
+  claim @budget == old @budget
 
   // The route starts where the player gets to by undoing as often as it says.
   claim @undos >= old @undos and @attempt == after_undos(old @attempt, @undos - old @undos)
@@ -75,6 +81,8 @@ pub fn Search.advance(edit self, effort: Int) -> Finding {
     invariant @undos >= old @undos and @attempt == after_undos(old @attempt, @undos - old @undos)
 
     if @leads.pop(is_cheaper) is some(lead) {
+      // Dropping a lead any sooner would change the heap, and so which of two equal routes wins.
+      if lead.game.spent > @budget { continue }
       if lead.game.room.status() == :escaped { return :found(@route_to(lead)) }
       @follow(lead)
     } else {

@@ -1,11 +1,12 @@
 import random { Rng }
 import ./model { Cost, Model, random_move, random_track }
 import ./sketch { read_room, read_tape }
+import ./track { Track }
 
-fn solve(room: Str, tape: Str, battery: Size, moves: [Move] = []) -> Finding {
+fn solve(room: Str, tape: Str, battery: Size, moves: [Move] = [], budget: Int = 99) -> Finding {
   var attempt = Attempt(Game(read_room(room), read_tape(tape), battery))
   for move in moves { _ = attempt.perform(move) }
-  var search = Search(attempt)
+  var search = Search(attempt, budget: budget)
   search.advance(10_000)
 }
 
@@ -34,6 +35,13 @@ test "a fall has to be undone" {
 }
 
 expect solve("@#E", "..", 2) == :no_way_out
+expect solve("@E", "..", 2, budget: 0) == :no_way_out
+
+test "a budget counts the steps already spent, so a wasted one has to be undone" {
+  (budget, undos) = each((2, 0), (1, 2))
+  finding = solve("@E", "..", 2, moves: [:play, :fresh(:up), :play], budget: budget)
+  expect finding == :found(Route { undos, moves: [:fresh(:right)] })
+}
 
 test "a search carries on where its last slice stopped" {
   var search = Search(Attempt(Game(read_room("@..E"), read_tape("R"), 0)))
@@ -50,7 +58,7 @@ test "after any play in a random room, it finds as good a way out as a plain sea
 }
 
 fn compare_with_plain_search(edit rng: Rng) {
-  track = random_track(edit rng, 2)
+  track = Track { ..random_track(edit rng, 2), par: rng.below(3) }
   var attempt = Attempt(track.start())
 
   // These are the games that undo can reach, beginning with the current one.
@@ -67,9 +75,18 @@ fn compare_with_plain_search(edit rng: Rng) {
     _ = attempt.perform(move)
   }
 
-  var search = Search(attempt)
+  var search = Search(attempt), thrifty = Search(attempt, budget: track.par)
   finding = search.advance(1_000_000)
-  undos = past.find_where(plain => plain.cheapest_escape() is not none)
+  expect_route(finding, past, past.find_where(plain => plain.cheapest_escape() is not none))
+
+  gold = thrifty.advance(1_000_000)
+  expect_route(gold, past, past.find_where(plain => plain.can_earn_gold(track)))
+
+  // A budget that can be met from here makes no difference to which route is chosen.
+  if past[0].can_earn_gold(track) { expect gold == finding }
+}
+
+fn expect_route(finding: Finding, past: [Model], undos: Int?) {
   expect (finding == :no_way_out) == (undos is none)
   var plain = past[undos else return]
   cheapest = plain.cheapest_escape()
