@@ -21,9 +21,9 @@ type Lead { game: Game, length: Int = 0, last_link: Int? = none }
 fn is_cheaper(a: Lead, b: Lead) -> Bool { (a.game.spent, a.length) < (b.game.spent, b.length) }
 
 pub type Search {
-  attempt: Attempt,
-  budget: Int,
-  undos: Int = 0,
+  pub readonly attempt: Attempt,
+  pub readonly budget: Int,
+  pub readonly undos: Int = 0,
   leads: Heap<Lead> = Heap(),
   links: List<Link> = [],
   least_spent: Map<Position, Int> = Map(),
