@@ -1,5 +1,5 @@
 import test_tabs { BrowserTab, becomes_true, css, open_tab, wait }
-import ./helpers { key_in, news, open_track, random_presses }
+import ./helpers { game_shown, key_in, news, open_track, random_presses }
 
 with test_tabs
 
@@ -13,27 +13,34 @@ fn once_answered(tab: BrowserTab) -> Text {
   news(tab)
 }
 
-// Does what a hint says, as a player would who had only its words.
-fn obey(tab: BrowserTab, advice: Str) {
-  (button, count) = match advice.replace(".", "").words().list() {
+// Does what a hint says, as a player would who had only its words. If it offers a choice, the way
+// out comes first and gold last.
+fn obey(tab: BrowserTab, advice: Str, wants_gold: Bool) {
+  sentences = advice.replace("There's no way out from here. ", "").split_text(". ").list()
+  chosen = sentences[if wants_gold { sentences.size - 1 } else { 0 }]
+  (button, count) = match chosen.replace(".", "").words().list() {
     ["Take", steps, _, _, direction] => ("Step {direction}", steps.to_int())
-    [winding, cells, _] => ("{winding}", cells.to_int())
-    [.., "Undo", moves, _] => ("Undo", moves.to_int())
+    ["For", "gold,", "undo", moves, _] => ("Undo", moves.to_int())
+    [button_name, times, _] => ("{button_name}", times.to_int())
     else => panic("the hint makes no sense")
   }
 
   for _ in 0..(count else panic("the hint has no count")) { tab.click(button) }
 }
 
-// A hint undoes no more than it has to, so a step that was wasted before a dead end stays spent.
+// The nearest way out of this dead end leaves a wasted step spent.
 test "hints alone lead to gold from the start, and out of a dead end" {
   set_time_limit(120s)
-  (opening, award) = each(("", "Gold record!"), ("DDD", "Silver record"))
+  (opening, wants_gold, award) = each(
+    ("", false, "Gold record!"),
+    ("DDD", false, "Silver record"),
+    ("DDD", true, "Gold record!"),
+  )
   tab = open_track("Be Kind, Rewind")
   key_in(tab, opening)
   for _ in 0..20 {
     if news(tab) == "The robot is out." { break }
-    obey(tab, hint(tab))
+    obey(tab, hint(tab), wants_gold)
   }
 
   expect tab.texts(css(".award h3")) == [award]
@@ -67,6 +74,68 @@ test "at a dead end, the hint says how far to undo" {
   expect hint(tab) == "There's no way out from here. Undo 2 moves."
   tab.click("Undo")
   expect news(tab) == "There's no way out from here. Undo 1 move."
+}
+
+fn after_undo(tab: BrowserTab) -> Text {
+  tab.click("Undo")
+  news(tab)
+}
+
+test "a hint that leads to silver says so, and counts the undos for gold both ways" {
+  tab = open_track("Found Sound")
+  key_in(tab, "D")
+  before = game_shown(tab)
+  expect hint(tab) == "Play 12 cells. That leads to silver. For gold, undo 1 move."
+  expect game_shown(tab) == before
+  key_in(tab, ">>")
+  expect news(tab) == "Play 10 cells. That leads to silver. For gold, undo 3 moves."
+  expect after_undo(tab) == "For gold, undo 2 moves."
+  expect after_undo(tab) == "For gold, undo 1 move."
+  expect after_undo(tab) == ""
+  expect hint(tab) == "Play 13 cells."
+}
+
+test "a hint speaks of silver even if no fresh step has been spent" {
+  tab = open_track("Found Sound")
+  key_in(tab, "<<>>>")
+  expect hint(tab) == "Take 1 fresh step down. That leads to silver. For gold, undo 1 move."
+}
+
+test "at a dead end, the hint adds the undos for gold if there are more of them" {
+  tab = open_track("Be Kind, Rewind")
+  key_in(tab, "DDD")
+  expect hint(tab) == "There's no way out from here. Undo 1 move. For gold, undo 2 moves."
+  expect after_undo(tab) == "For gold, undo 1 move."
+  expect hint(tab) == "Rewind 1 cell. That leads to silver. For gold, undo 1 move."
+}
+
+test "a hint doesn't speak of gold if following it keeps gold within reach" {
+  (title, moves, words) = each(
+    ("Found Sound", "U", "There's no way out from here. Undo 1 move."),
+    ("Punch In", ">>>D", "Rewind 13 cells."),
+  )
+  tab = open_track(title)
+  key_in(tab, moves)
+  expect hint(tab) == words
+}
+
+test "an undo along a stretch toward gold counts back up" {
+  tab = open_track("Found Sound")
+  expect hint(tab) == "Play 13 cells."
+  key_in(tab, ">>")
+  expect after_undo(tab) == "Play 12 cells."
+}
+
+test "a silver stretch can be taken up again after an undo, but not once it has been left" {
+  tab = open_track("Found Sound")
+  key_in(tab, "D")
+  _ = hint(tab)
+  key_in(tab, ">")
+  expect after_undo(tab) == "For gold, undo 1 move."
+  key_in(tab, ">")
+  expect news(tab) == "Play 11 cells. That leads to silver. For gold, undo 2 moves."
+  key_in(tab, "<")
+  expect news(tab).starts_with("Rewound") and after_undo(tab) == ""
 }
 
 test "a move cancels a hint that's still being worked out" {

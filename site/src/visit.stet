@@ -27,6 +27,8 @@ pub fn Visit.act(edit self, action: Action) -> Stride? {
   stride
 }
 
+pub fn Visit.last_action(self) -> Action? { @actions.last() }
+
 spec fn replayed(start: Game, actions: [Action]) -> Attempt {
   last = actions.last() else return Attempt(start)
   after(replayed(start, actions[..actions.size - 1]), last)
