@@ -70,8 +70,15 @@ export async function open() {
   // `key` is what the key types, and `code` is its place, named as on a US keyboard.
   const press = (key, code, modifiers) => send("Input.dispatchKeyEvent", { type: "keyDown", key, code, modifiers });
   const click = (label) => run(`document.querySelector("[aria-label='${label}']").click()`);
+  const label = (selector) => run(`document.querySelector("${selector}").ariaLabel`);
+
+  async function pickTrack(title) {
+    await click("Tracks");
+    await run(`[...document.querySelectorAll(".name")].find((name) => name.textContent === "${title}").click()`);
+    await expectText(".title", title);
+  }
 
   await send("Page.navigate", { url: `http://127.0.0.1:${server.address().port}/` });
   await expectText("h2", "A1 Press Play");
-  return { send, run, expectText, press, click };
+  return { send, run, expectText, press, click, label, pickTrack };
 }
