@@ -57,7 +57,10 @@ export async function open() {
     return JSON.parse(message.data).result;
   }
 
-  const run = async (expression) => (await send("Runtime.evaluate", { expression }))?.result.value;
+  async function run(expression) {
+    return (await send("Runtime.evaluate", { expression, awaitPromise: true }))?.result.value;
+  }
+
   async function expectText(selector, wanted) {
     let text;
     for (let tries = 0; tries < 200 && text !== wanted; tries += 1) {
