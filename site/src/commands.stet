@@ -35,7 +35,8 @@ var listener = shortcuts.Listener()
 var last_press_ms = 0.0
 
 pub fn press(event: KeyEvent) {
-  order = @listener.press(event, main_keys + other_keys) else return
+  as_latin = KeyEvent { ..event, key: key_meant(event.key, event.code) }
+  order = @listener.press(as_latin, main_keys + other_keys) else return
   is_too_soon = event.time_stamp - @last_press_ms < repeat_ms
   if event.repeat and (is_too_soon or not may_repeat(order)) { return }
   @last_press_ms = event.time_stamp
@@ -47,6 +48,14 @@ pub fn press(event: KeyEvent) {
     :restart => player.restart()
     :hint => hints.ask()
   }
+}
+
+// A key that types a letter from A to Z is that letter. Any other in a letter's place is the letter
+// that a US keyboard has there, which is what the browser's code for the place ends in.
+fn key_meant(typed: Str, code: Str) -> Text {
+  if typed.bytes is ['a'..='z' | 'A'..='Z'] { return typed }
+  letter = code.strip_prefix("Key") else return typed
+  letter.lower_ascii()
 }
 
 // A fresh step doesn't repeat, or a heavy finger would drain the battery.
