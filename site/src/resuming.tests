@@ -92,3 +92,21 @@ test "with no room to save, play goes on and other tracks can still be looked at
   pick(tab, "Filler")
   expect game_shown(tab) == before
 }
+
+const warning = "Your moves aren't being saved."
+
+test "the page says so while moves can't be saved, and then saves them all" {
+  tab = open_track("Punch In")
+  tab.set_storage_full(true)
+  expect not tab.is_visible(warning)
+  key_in(tab, "<")
+  expect tab.name_of(css(".room")).ends_with("column 7, row 2.") and tab.is_visible(warning)
+
+  tab.set_storage_full(false)
+  key_in(tab, "<")
+  expect not tab.is_visible(warning)
+  tab.reload()
+  expect tab.name_of(css(".cassette")).ends_with("The head is on cell 4.")
+  for _ in 0..2 { tab.click("Undo") }
+  expect tab.is_disabled("Undo")
+}
