@@ -1,5 +1,6 @@
+import random
 import test_tabs { BrowserTab, css, open_tab }
-import ./helpers { game_shown, key_in, open_track, random_presses }
+import ./helpers { game_shown, key_in, news, open_track, random_presses }
 
 with test_tabs
 
@@ -109,4 +110,33 @@ test "the page says so while moves can't be saved, and then saves them all" {
   expect tab.name_of(css(".cassette")).ends_with("The head is on cell 4.")
   for _ in 0..2 { tab.click("Undo") }
   expect tab.is_disabled("Undo")
+}
+
+test "as storage fills and empties, the warning shows just while a reload would lose something" {
+  set_time_limit(120s)
+  seed = each(0..3)
+  var rng = random.new(u64(seed))
+  roomy = open_tab("/", browser: "another")
+  roomy.click("Mute")
+  pick(roomy, "Duet")
+  cramped = open_track("Duet")
+  for burst in random_presses(seed, 36).chunks(3) {
+    cramped.set_storage_full(rng.chance(0.5))
+    if rng.chance(0.4) {
+      title = ["Duet", "Punch In", "Radio Edit"][rng.below(3)]
+      for tab in [roomy, cramped] { pick(tab, title) }
+    }
+
+    for control in burst {
+      if roomy.is_disabled(control.button) { continue }
+      for tab in [roomy, cramped] { tab.press(control.key) }
+      is_kept =
+        ["journals", "track"].all(key => cramped.stored(:local, key) == roomy.stored(:local, key))
+      expect cramped.is_visible(warning) == not is_kept
+
+      // Play goes on just the same, and there's nothing to dismiss.
+      expect game_shown(cramped) == game_shown(roomy) and news(cramped) == news(roomy)
+      expect cramped.count("Dismiss") == 0
+    }
+  }
 }
