@@ -14,6 +14,16 @@ header { display: flex; align-items: center; gap: 0.25rem }
 h1 { margin: 0 auto 0 0; font-size: 1.4rem; font-weight: 900; letter-spacing: 0.08em; text-transform: uppercase }
 h1 em { color: var(--rewind); font: italic 1em var(--font-label); letter-spacing: 0; text-transform: none }
 
+/* The warning fits in the masthead, so nothing is covered or moved when it comes. */
+.unsaved { margin: 0; color: #ff9d94; font-size: 0.9rem; line-height: 1.1 }
+.has-warning .unsaved { margin-right: 0.5rem }
+
+/* Where there's no room for both, it takes the place of the game's name. */
+@media (max-width: 48rem) {
+  .has-warning h1 { position: absolute; clip-path: inset(50%) }
+  .has-warning .unsaved { flex: 1; font-size: 0.85rem }
+}
+
 main {
   display: grid;
   grid-template:

@@ -33,8 +33,11 @@ view Page() {
 }
 
 view Masthead() {
-  <header>
+  <header class.has-warning={saved.has_unsaved_moves}>
     <h1>"Rewind " <em>"with a pencil"</em></h1>
+    <p class="unsaved" role="status">
+      if saved.has_unsaved_moves { <strong>"Your moves aren't being saved."</strong> }
+    </p>
     <button class="ghost" aria-label="Tracks" on.click={@shows_tracks = true}>
       <Icon name={icons.list_music}/><span class="wide-only">"Tracks"</span>
     </button>

@@ -11,14 +11,15 @@ Journals is Json
 // Scores are kept twice. Only :unsent outlasts a crash, and older builds know only the first slot.
 live score_slot = storage.slot("scores", Scores {})
 live safe_score_slot = storage.slot("safe_scores", Scores {}, area: :unsent)
-live bookmark = storage.slot<Text>("track", "")
-
-// A journal is saved at every move, which is too often for a notice if the browser has no room.
-live journals = storage.slot("journals", Journals {}, shows_notice: false)
 live mute_switch = storage.slot("muted", false)
+
+// These two are saved during play, when a notice would cover the game. The masthead warns instead.
+live bookmark = storage.slot<Text>("track", "", shows_notice: false)
+live journals = storage.slot("journals", Journals {}, shows_notice: false)
 
 pub live results = best_of(@score_slot.value, @safe_score_slot.value)
 pub live is_muted = @mute_switch.value
+pub live has_unsaved_moves = @journals.has_failed
 
 pub fn toggle_mute() { @mute_switch.set(not @is_muted) }
 
@@ -31,6 +32,9 @@ pub fn journal(title: Str) -> Text { @journals.value.by_title.get(title) else ""
 
 pub fn set_journal(title: Str, letters: Str) {
   @journals.change(it => it.by_title[title] = letters)
+
+  // A reload has to come back to this track, even if it was opened while storage was full.
+  if @bookmark.has_failed { @bookmark.set(title) }
 }
 
 pub fn set_last_track(index: Int) { @bookmark.set(album.tracks[index].title) }
