@@ -140,3 +140,23 @@ test "as storage fills and empties, the warning shows just while a reload would 
     }
   }
 }
+
+test "once there's room, moves are saved again, whatever has happened to storage meanwhile" {
+  set_time_limit(120s)
+  tab = open_track("Punch In")
+  key_in(tab, "<")
+  tab.set_storage_full(true)
+  key_in(tab, "<")
+  pick(tab, "Filler")
+  tab.set_storage_full(false)
+
+  // The player makes room by clearing the site's data, and may then play in another tab.
+  tab.store(:local, "journals", none)
+  others = each("", `"Duet":"<",`)
+  if others != "" { key_in(open_track("Duet"), "<") }
+
+  key_in(tab, "R")
+  expect not tab.is_visible(warning)
+  expect tab.stored(:local, "journals")
+    == `{"by_title":{` + others + `"Punch In":"<<","Filler":"R"}}`
+}
