@@ -7,6 +7,7 @@ import ./scores { Scores, best_of }
 // The latest visit to each track, as visit.stet writes it down.
 data Journals { by_title: Map<Text, Text> = Map() }
 Journals is Json
+const journals_key = "journals"
 
 // Scores are kept twice. Only :unsent outlasts a crash, and older builds know only the first slot.
 live score_slot = storage.slot("scores", Scores {})
@@ -15,7 +16,8 @@ live mute_switch = storage.slot("muted", false)
 
 // These two are saved during play, when a notice would cover the game. The masthead warns instead.
 live bookmark = storage.slot<Text>("track", "", shows_notice: false)
-live journals = storage.slot("journals", Journals {}, shows_notice: false)
+live journals = storage.slot(journals_key, Journals {}, shows_notice: false)
+var unsaved = Map<Text, Text>()
 
 pub live results = best_of(@score_slot.value, @safe_score_slot.value)
 pub live is_muted = @mute_switch.value
@@ -31,10 +33,26 @@ pub fn add_score(title: Str, spent: Int) {
 pub fn journal(title: Str) -> Text { @journals.value.by_title.get(title) else "" }
 
 pub fn set_journal(title: Str, letters: Str) {
-  @journals.change(it => it.by_title[title] = letters)
+  @unsaved[title] = letters
+  if @journals.has_failed {
+    save_again()
+  } else {
+    @journals.change(it => it.by_title[title] = letters)
+  }
+
+  if not @journals.has_failed { @unsaved.clear() }
 
   // A reload has to come back to this track, even if it was opened while storage was full.
   if @bookmark.has_failed { @bookmark.set(title) }
+}
+
+// After a failure, `change` goes on failing if storage has since been cleared, or another tab has
+// saved. So this puts the unsaved journals on top of whatever is there now.
+fn save_again() {
+  stored = Storage.get(:local, journals_key) else ""
+  var newest = json.try_decode<Journals>(stored) else Journals {}
+  for title, letters in @unsaved { newest.by_title[title] = letters }
+  @journals.set(newest)
 }
 
 pub fn set_last_track(index: Int) { @bookmark.set(album.tracks[index].title) }
