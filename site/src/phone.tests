@@ -1,5 +1,5 @@
-import test_tabs { BoundingBox, css, open_tab }
-import ./helpers { is_drawn_at, open_track }
+import test_tabs { BoundingBox, becomes_true, css, open_tab }
+import ./helpers { is_drawn_at, key_in, news, open_track }
 
 with test_tabs
 
@@ -46,6 +46,19 @@ test "at any width from 320 pixels, every button is on the screen and nothing sp
       expect tab.bounding_boxes(css("button")).all(box => is_across(box, 0.0, F64(width)))
       expect tab.bounding_boxes(css(".bank")).all(box => is_across(box, panel.x, panel.width))
     }
+  }
+}
+
+test "on the smallest screens, the room, a long hint, the tape and every button are in sight" {
+  set_time_limit(120s)
+  (width, height) = each((568, 320), (320, 568))
+  tab = open_track("Be Kind, Rewind")
+  tab.resize(width, height)
+  key_in(tab, "DDD")
+  tab.press("h")
+  expect becomes_true(10s, () => news(tab).ends_with("Undo 1 move. For gold, undo 2 moves."))
+  for box in tab.bounding_boxes(css(".page, .room, .news, .cassette, button")) {
+    expect is_across(box, 0.0, F64(width)) and 0.0 <= box.y and box.y + box.height <= F64(height)
   }
 }
 
