@@ -58,7 +58,7 @@ export async function open() {
   }
 
   async function run(expression) {
-    return (await send("Runtime.evaluate", { expression, awaitPromise: true }))?.result.value;
+    return (await send("Runtime.evaluate", { expression, awaitPromise: true, returnByValue: true }))?.result.value;
   }
 
   async function expectText(selector, wanted) {
