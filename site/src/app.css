@@ -48,11 +48,12 @@ h2 { margin: 0; font: italic 700 2rem/1.2 var(--font-label) }
 }
 
 .stage { position: relative; grid-area: stage; min-height: 0 }
-.deck { grid-area: deck; display: grid; gap: 1rem; align-content: center }
+.deck { grid-area: deck; container-type: inline-size; display: grid; gap: 1rem; align-content: center }
+.deck :global(.cassette) { width: calc(120dvh - 26rem); max-width: 100%; margin: auto }
 
 /* On an upright screen, the room, the tape and the buttons all have to be in sight together. */
-@media (max-width: 56rem) and (orientation: portrait), (max-width: 36rem) {
-  .page { gap: 0.25rem; height: max(100dvh, 38rem); padding: 0.4rem 0.75rem }
+@media (max-width: 56rem) and (orientation: portrait), (max-width: 44rem) and (min-height: 36.01rem), (max-width: 35.49rem) {
+  .page { gap: 0.25rem; height: max(100dvh, 35.5rem); padding: 0.4rem 0.75rem }
   header { gap: 0 }
   h1 { font-size: 1rem }
   h2 { font-size: 1.15rem }
@@ -62,15 +63,27 @@ h2 { margin: 0; font: italic 700 2rem/1.2 var(--font-label) }
   hgroup { column-gap: 0.25rem }
   main { grid-template: "title" auto "stage" minmax(0, 1fr) "news" auto "deck" auto / 100%; gap: 0.5rem }
   .deck { gap: 0.3rem; width: min(100%, 28rem); margin: auto }
-  .deck :global(.cassette) { width: clamp(10rem, 60dvh - 15rem, 22rem); max-width: 100%; margin: auto }
+  .deck :global(.cassette) { width: clamp(10rem, 60dvh - 15rem, 22rem) }
 }
 
 /* A phone on its side keeps both columns, with a small cassette. */
-@media (max-height: 36rem) and (min-width: 36.01rem) {
-  .page { gap: 0; height: max(100dvh, 22rem); padding: 0.25rem 1rem }
+@media (max-height: 36rem) and (min-width: 35.5rem) and (orientation: landscape) {
+  .page { gap: 0; height: max(100dvh, 20rem); padding: 0.25rem 1rem }
   h1, h2 { font-size: 1.1rem }
   .note { font-size: 0.8rem; line-height: 1.3 }
-  main { gap: 0.4rem 1rem }
+  main { grid-template-columns: minmax(0, 1fr) clamp(18rem, 50vw, 20rem); gap: 0.4rem 1rem }
   .deck { gap: 0.25rem }
-  .deck :global(.cassette) { width: clamp(9rem, 120dvh - 18rem, 20rem); margin: auto }
+  .deck :global(.cassette) { width: clamp(9.75rem, 120dvh - 19rem, 20rem) }
+}
+
+/* The smallest screens, either way up, have smaller words and buttons. deck.css and news.css do the same. */
+@media (max-height: 26rem), (max-width: 44rem) and (max-height: 44rem) {
+  .page { gap: 0; padding: 0.2rem 0.75rem }
+  header button { min-width: 2.25rem; height: 2rem; min-height: 0 }
+  h2 { font-size: 1rem }
+  .code { padding: 0.15rem 0.3rem; font-size: 0.7rem; vertical-align: 0.15em }
+  .par { gap: 0.2rem; font-size: 0.7rem }
+  .note { font-size: 0.75rem; line-height: 1.2 }
+  hgroup { gap: 0.1rem 0.25rem }
+  main { gap: 0.25rem 0.75rem }
 }

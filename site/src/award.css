@@ -23,5 +23,11 @@ p { margin: 0; text-wrap: balance }
 .primary { color: var(--ink); background: var(--rewind); font-weight: 700 }
 .link { color: inherit; text-decoration: underline }
 
+@media (max-height: 48rem) and (max-width: 56rem), (max-height: 36rem) {
+  .award { gap: 0.25rem; width: min(19rem, 100%); padding: 0 0.5rem 0.5rem; font-size: 0.8rem }
+  .award :global(.disc) { width: 3rem; height: 3rem; margin-top: -1.5rem }
+  h3 { font-size: 1.2rem }
+}
+
 @keyframes arrive { from { opacity: 0; scale: 0.85 } }
 @keyframes spin { to { rotate: 2turn } }

@@ -59,9 +59,17 @@ kbd { border: 1px solid #1b183055; color: inherit; background: none; box-shadow:
   .bank { gap: 0.35rem }
 }
 
-@media (max-width: 22rem) {
+@container (max-width: 21rem) {
   .panel { gap: 0.5rem; padding-inline: 0.5rem; font-size: 0.85rem }
-  .tools button { padding-inline: 0.3rem }
+  .tools button { gap: 0.25rem; padding-inline: 0.3rem; font-size: 0.85rem }
+}
+
+@media (max-height: 26rem), (max-width: 44rem) and (max-height: 44rem) {
+  .panel { padding-block: 0.25rem 0.6rem; font-size: 0.85rem }
+  .bank { gap: 0.25rem }
+  .pad { grid-template-rows: 2rem 2rem; row-gap: 7px }
+  .tools button { height: 2rem; min-height: 0 }
+  .wind { gap: 0 }
 }
 
 @media (hover: none) {

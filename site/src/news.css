@@ -1,4 +1,5 @@
 .news {
+  position: relative; /* This keeps it above the shadow of the room. */
   grid-area: news;
   display: grid;
   place-items: center;
@@ -14,4 +15,8 @@
 
 @media (max-width: 56rem), (max-height: 36rem) {
   .news { min-height: 2.1rem; font-size: 0.85rem }
+}
+
+@media (max-height: 26rem), (max-width: 44rem) and (max-height: 44rem) {
+  .news { font-size: 0.8rem }
 }

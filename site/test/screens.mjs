@@ -6,8 +6,8 @@ import { setTimeout as sleep } from "node:timers/promises";
 import { open } from "./support/chromium.mjs";
 
 // These are the least sizes, and those on each side of a change of layout.
-const widths = [320, 353, 480, 567, 568, 577, 704, 705, 769, 896, 897, 1400];
-const heights = [320, 360, 416, 417, 567, 568, 576, 577, 672, 673, 897];
+const widths = [320, 361, 480, 567, 568, 577, 704, 705, 769, 896, 897, 1400];
+const heights = [320, 360, 416, 417, 567, 568, 576, 577, 704, 705, 769, 897];
 const everyScreen = widths.flatMap((width) => heights.map((height) => [width, height]))
   .filter(([width, height]) => width >= 568 || height >= 568);
 const tightScreens = [[568, 320], [320, 568], [568, 568], [705, 577], [897, 577]];
