@@ -60,6 +60,31 @@ pub fn Model.is_shut(self, at: Int) -> Bool {
   @crates.count(crate => @ground[crate] == '_') < @ground.count(symbol => symbol == '_')
 }
 
+// What's on each square of a track's room, row by row, in the words that README.md gives.
+pub fn Model.read_out(self, track: Track) -> List<Text> {
+  var squares = List<Text>()
+  for y, row in track.room.lines() {
+    for x, drawn in row.bytes {
+      at = (y + 1) * @width + x + 1
+      ground = match @ground[at] {
+        '#' => "wall"
+        'E' => "exit"
+        'O' => "hole"
+        '%' => "cracked floor"
+        '_' => "plate"
+        '=' => if @is_shut(at) { "shut gate" } else { "open gate" }
+        else => if drawn is 'O' | '%' { "filled hole" } else { "floor" }
+      }
+
+      on = if @ground[at] is 'O' | '=' { "in" } else { "on" }
+      thing = if at == @robot { "robot" } else if @crates.has(at) { "crate" } else { "" }
+      squares.push(if thing == "" { ground } else { "{thing} {on} {ground}" })
+    }
+  }
+
+  squares
+}
+
 fn Model.walk(edit self, offset: Int) {
   ahead = @robot + offset
   if offset == 0 or @is_shut(ahead) { return }

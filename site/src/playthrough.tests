@@ -1,6 +1,10 @@
 // Spoilers! These routes were found by a separate program, so they check the rules and the solver.
-import test_tabs { css, open_tab, wait }
+import test_tabs { css, open_tab, role, wait }
+import ./album
+import ./game { Move }
 import ./helpers { is_drawn_at, key_in, news, open_track, square_shows }
+import ./model { Model }
+import ./sketch { read_step }
 
 with test_tabs
 
@@ -68,6 +72,26 @@ test "a crate that has filled a hole is drawn sunk" {
   expect tab.count(css(".sunk")) == 0
   key_in(tab, routes[5])
   expect tab.count(css(".sunk")) == 1
+}
+
+// Between them, these have every kind of square, and a fall.
+test "after every move, each square reads as the plain model has it" {
+  set_time_limit(120s)
+  (index, route) = each((0, "RRR"), (6, routes[6]), (17, routes[17]))
+  track = album.tracks[index]
+  tab = open_track(track.title)
+  var plain = Model(track)
+  for letter in route.bytes {
+    move: Move = match letter {
+      '>' => :play
+      '<' => :rewind
+      else => :fresh(read_step(letter))
+    }
+
+    plain = plain.after(move) else panic("the route breaks a rule")
+    key_in(tab, "{Char(letter)}")
+    expect tab.texts(role(:cell)) == plain.read_out(track)
+  }
 }
 
 test "clicking and typing at random never breaks the page" {
