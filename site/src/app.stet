@@ -8,7 +8,7 @@ import ./disc { Disc }
 import ./help { Help }
 import ./news { News }
 import ./player
-import ./room_view { RoomView }
+import ./room_view { RoomInWords, RoomView }
 import ./saved
 import ./track_list { TrackList }
 
@@ -22,6 +22,7 @@ view Page() {
       <Title/>
       <div class="stage">
         <RoomView/>
+        <RoomInWords/>
         if player.status == :escaped { <Award on.show_tracks={@shows_tracks = true}/> }
       </div>
       <News/>

@@ -1,6 +1,7 @@
 import ./grid { Spot }
 import ./pieces { CratePiece, Robot }
 import ./player
+import ./spoken { describe_square }
 import ./swipe { swipe_direction }
 import ./tiles { Square, tile_size }
 import ./trail { Trail }
@@ -48,6 +49,25 @@ pub view RoomView() {
       counter={player.current.counter}
     />
   </svg>
+}
+
+// A screen reader reads this when it's asked to. It has no headers, so that the rows and columns
+// that a screen reader counts are the room's own.
+pub view RoomInWords() {
+  live room = player.current.room
+
+  <div class="sr-only">
+    <table>
+      <caption>"The room, row by row"</caption>
+      <tbody>
+        for y, row in @room.plan.rows key y {
+          <tr>
+            for x in 0..row.size { <td>{describe_square(@room, Spot { x, y })}</td> }
+          </tr>
+        }
+      </tbody>
+    </table>
+  </div>
 }
 
 // Sunk crates are drawn first, so that another crate can slide over them.
