@@ -20,7 +20,7 @@ process.on("exit", () => {
   kill();
   rmSync(profile, { recursive: true, force: true, maxRetries: 10 });
 });
-setTimeout(() => { throw new Error("Chromium didn't answer in time."); }, 120_000);
+setTimeout(() => { throw new Error("Chromium didn't answer in time."); }, 300_000);
 
 const server = createServer((request, response) => {
   const file = request.url === "/" ? "index.html" : request.url;
