@@ -11,7 +11,7 @@ const all_moves: List<Move> = [
 // To get out, undo this many times, and then make these moves.
 pub data Route { undos: Int, moves: List<Move> }
 
-pub type Finding = found(Route) | no_way_out | still_looking
+pub type Finding = found(Route) | no_way_out | at_limit | still_looking
 
 // A move, and the index of the one before it. Leads share the beginnings of their trails.
 type Link { move: Move, previous: Int? }
@@ -20,9 +20,14 @@ type Lead { game: Game, length: Int = 0, last_link: Int? = none }
 
 fn is_cheaper(a: Lead, b: Lead) -> Bool { (a.game.spent, a.length) < (b.game.spent, b.length) }
 
+fn escapes_as_cheaply(other: Lead, lead: Lead) -> Bool {
+  other.game.room.status() == :escaped and not is_cheaper(lead, other)
+}
+
 pub type Search {
   pub readonly attempt: Attempt,
   pub readonly budget: Int,
+  pub readonly limit: Int?,
   pub readonly undos: Int = 0,
   leads: Heap<Lead> = Heap(),
   links: List<Link> = [],
@@ -48,11 +53,17 @@ spec fn trail(links: [Link], last_link: Int?) -> [Move] {
   trail(links[..index], links[index].previous) + [links[index].move]
 }
 
-// A way out counts only if its fresh steps, with those already spent, are within the budget.
-pub fn Search.new(take attempt: Attempt, budget: Int = Int.max_value()) -> Search {
+// A way out counts only if its fresh steps, with those already spent, are within the budget. The
+// limit is on how many positions the search may look at.
+pub fn Search.new(
+  take attempt: Attempt,
+  budget: Int = Int.max_value(),
+  limit: Int? = none,
+) -> Search {
   claim result.attempt == attempt and result.budget == budget and result.undos == 0
+  claim result.limit == limit
 
-  var search = Search { attempt, budget }
+  var search = Search { attempt, budget, limit }
   search.start_here()
   search
 }
@@ -68,14 +79,15 @@ pub fn Search.advance(edit self, effort: Int) -> Finding {
       and end.spent <= @budget
   }
 
-  claim @budget == old @budget
+  claim @budget == old @budget and @limit == old @limit
 
   // The route starts where the player gets to by undoing as often as it says.
   claim @undos >= old @undos and @attempt == after_undos(old @attempt, @undos - old @undos)
   claim if result is :found(route) { route.undos == @undos }
 
-  // It doesn't give up while there's a move to undo.
+  // It doesn't give up while there's a move to undo, unless it was given a limit.
   claim result != :no_way_out or not @attempt.can_undo()
+  claim result != :at_limit or @limit is not none
 
   for _ in 0..effort {
     invariant @undos >= old @undos and @attempt == after_undos(old @attempt, @undos - old @undos)
@@ -85,6 +97,13 @@ pub fn Search.advance(edit self, effort: Int) -> Finding {
       if lead.game.spent > @budget { continue }
       if lead.game.room.status() == :escaped { return :found(@route_to(lead)) }
       @follow(lead)
+      if @limit is some(most) and @least_spent.size > most {
+        // A way out that ties with this lead still counts, or the heap's order would decide. So a
+        // search from further along a route never reaches a limit that the first one didn't.
+        tie = @leads.unordered().first_where(other => escapes_as_cheaply(other, lead))
+          else return :at_limit
+        return :found(@route_to(tie))
+      }
     } else {
       if not @attempt.can_undo() { return :no_way_out }
 

@@ -101,3 +101,33 @@ fn expect_route(finding: Finding, past: [Model], undos: Int?) {
 
   expect plain.status() == :escaped
 }
+
+fn search_within(game: Game, limit: Int) -> Finding {
+  var search = Search(Attempt(game), limit: limit)
+  search.advance(1_000_000)
+}
+
+// With no battery, the robot can be on any of three squares before it's out.
+test "a search stops at its limit, and not before" {
+  (room, with_three) = each(
+    ("@..E", Finding.found(Route { undos: 0, moves: [:play, :play, :play] })),
+    ("@..#E", Finding.no_way_out),
+  )
+  game = Game(read_room(room), read_tape("R"), 0)
+  expect search_within(game, 2) == :at_limit and search_within(game, 3) == with_three
+}
+
+test "the least limit that finds a route is enough from every point along it" (seed: u64) {
+  set_time_limit(120s)
+  var rng = random.new(seed)
+  var game = random_track(edit rng, 2).start()
+  var unlimited = Search(Attempt(game))
+  :found(best) = unlimited.advance(1_000_000) else return
+  limits = List.filled_by(unlimited.least_spent.size, limit => limit)
+  least = limits.partition_point(limit => search_within(game, limit) == :at_limit)
+  for done, move in best.moves {
+    :found(route) = search_within(game, least) else panic("the search gave up on the way")
+    expect route.moves.size == best.moves.size - done
+    _ = game.perform(move)
+  }
+}

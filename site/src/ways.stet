@@ -41,7 +41,7 @@ pub fn Survey.advance(edit self, effort: Int) -> Ways? {
 
   route = match @search.advance(effort) {
     :found(found) => found
-    :no_way_out => panic("every track can be escaped at par from its start")
+    :no_way_out | :at_limit => panic("every track can be escaped at par from its start")
     :still_looking => return none
   }
 
