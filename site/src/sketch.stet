@@ -1,5 +1,5 @@
-// Reads the rooms and tapes that are drawn as text in the source. None of that text comes from
-// outside, so a mistake in it is a panic.
+// Reads the rooms and tapes that are drawn as text, in the source or by a Puzzle. None of that text
+// comes straight from outside, so a mistake in it is a panic.
 import ./grid { Direction, Spot }
 import ./room { Plan, Room, Tile }
 import ./tape { Tape }
