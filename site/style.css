@@ -22,6 +22,9 @@ body {
 
 button { touch-action: manipulation }
 
+/* A title is shown letter for letter, and may be one long word. */
+bdi { overflow-wrap: anywhere; white-space: pre-wrap; tab-size: 1 }
+
 @media (prefers-reduced-motion: reduce) {
   * { animation: none !important; transition: none !important }
 }

@@ -2,7 +2,7 @@ import ./attempt { Attempt }
 import ./model { Model }
 import ./solver { Search }
 
-expect [0, 8, 9, 17].map(code) == ["A1", "A9", "B1", "B9"]
+expect [0, 8, 9, 17, 18, 29].map(code) == ["A1", "A9", "B1", "B9", "C1", "C12"]
 
 test "no two tracks share a title" {
   expect Set.of(tracks.map(track => track.title)).size == tracks.size

@@ -18,7 +18,7 @@ var shows_help = false
 view Page() {
   <div class="page dark" on.keydown={commands.press(event)}>
     <Masthead/>
-    <main key={player.track_index}>
+    <main key={player.track_id}>
       <Title/>
       <div class="stage">
         <RoomView/>
@@ -57,7 +57,7 @@ view Masthead() {
 
 view Title() {
   <hgroup>
-    <h2><span class="code">{album.code(player.track_index)}</span>" {player.track.title}"</h2>
+    <h2><span class="code">{album.code(player.track_index)}</span>" "<bdi>{player.track.title}</bdi></h2>
     <p class="par">
       <Disc medal={:gold} size={20}/>
       "Gold: {player.track.par.with_noun("fresh step", "fresh steps")}"

@@ -4,6 +4,7 @@ import ./disc { Disc }
 import ./player
 import ./saved
 import ./scores { medal_for }
+import ./side_c
 
 // This is how long award.css takes to bring the card in.
 const arrival_time = 750ms
@@ -13,6 +14,7 @@ pub view Award(on.show_tracks) {
   live spent = player.current.spent
   live medal = medal_for(player.track, @spent)
   live next = player.track_index + 1
+  live is_on_side_c = player.track.side_c_id is not none
 
   // A press that comes before the card can be seen was meant for the game.
   task arrive {
@@ -33,17 +35,23 @@ pub view Award(on.show_tracks) {
         "It can be done in {player.track.par}."
       }
     </p>
-    if @next < album.tracks.size {
+    if @next != album.side_c_start and player.playlist.get(@next) is some(following) {
       <button
         class="primary"
         disabled={not @has_arrived}
         autofocus={@has_arrived}
-        on.click={player.open_track(@next)}
+        on.click={player.open_track(following.id())}
       >
         if @next == album.side_b_start { "Flip to side B" } else { "Next track" }
       </button>
     } else {
-      <p>"That's the end of the tape: {saved.results.summary(album.tracks)}."</p>
+      <p>
+        if @is_on_side_c {
+          "That's the end of side C: {saved.results.summary(side_c.tracks)}."
+        } else {
+          "That's the end of the tape: {saved.results.summary(album.tracks)}."
+        }
+      </p>
       <button
         class="primary"
         disabled={not @has_arrived}

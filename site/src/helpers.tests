@@ -37,6 +37,12 @@ pub fn open_track(title: Str) -> BrowserTab {
   tab
 }
 
+// Opens a track by its place on the cassette, such as "C1".
+pub fn pick(tab: BrowserTab, code: Str) {
+  tab.click("Tracks")
+  tab.click(css(".entry b", text: code))
+}
+
 pub table Control | key: Str | button: Str {
   up              | "up"     | "Step up"
   down            | "down"   | "Step down"

@@ -3,36 +3,40 @@ import ./album
 import ./attempt { Action }
 import ./game { Move, Stride }
 import ./saved
+import ./side_c
 import ./speaker
 import ./tunes
 import ./visit { Visit, resume }
 
 pub data Report { move: Move, stride: Stride? }
 
-pub var track_index = saved.last_track()
-pub var visit = saved_visit(@track_index)
+pub live playlist = album.tracks + side_c.tracks
+
+// Side C's numbers change when a track is deleted, so the open track is known by its id.
+pub var track_id = @playlist[index_of(saved.last_track()) else 0].id()
+pub live track_index = index_of(@track_id) else 0
+pub live track = @playlist[@track_index]
+pub var visit = saved_visit()
 
 // What the robot just did, and a count of changes by which a view can start an animation over.
 pub var report: Report? = none
 pub var beat = 0
 
-pub live track = album.tracks[@track_index]
 pub live current = @visit.attempt.game
 pub live status = @current.room.status()
 
+fn index_of(id: Str) -> Int? { @playlist.find_where(listed => listed.id() == id) }
+
 // Picking the track that's already under way carries on with it.
-pub fn open_track(index: Int) {
-  if index == @track_index and @status != :escaped { return }
-  @track_index = index
-  @visit = saved_visit(index)
-  saved.set_last_track(index)
+pub fn open_track(id: Str) {
+  if id == @track_id and @status != :escaped { return }
+  @track_id = id
+  @visit = saved_visit()
+  saved.set_last_track(id)
   note_change(none)
 }
 
-fn saved_visit(index: Int) -> Visit {
-  opened = album.tracks[index]
-  resume(opened.start(), saved.journal(opened.title))
-}
+fn saved_visit() -> Visit { resume(@track.start(), saved.journal(@track_id)) }
 
 pub fn perform(move: Move) { act(:make(move)) }
 pub fn undo() { act(:undo) }
@@ -49,8 +53,8 @@ fn act(action: Action) {
     note_change(none)
   }
 
-  if @status == :escaped { saved.add_score(@track.title, @current.spent) }
-  saved.set_journal(@track.title, @visit.journal())
+  if @status == :escaped { saved.add_score(@track_id, @current.spent) }
+  saved.set_journal(@track_id, @visit.journal())
 }
 
 fn note_change(latest: Report?) {

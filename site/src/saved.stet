@@ -1,10 +1,10 @@
 // What the browser keeps between visits.
 import json { Json }
 import storage
-import ./album
 import ./scores { Scores, best_of }
 
-// The latest visit to each track, as visit.stet writes it down.
+// The latest visit to each track, as visit.stet writes it down. The keys are ids, which are titles
+// on sides A and B.
 data Journals { by_title: Map<Text, Text> = Map() }
 Journals is Json
 const journals_key = "journals"
@@ -25,25 +25,25 @@ pub live has_unsaved_moves = @journals.has_failed
 
 pub fn toggle_mute() { @mute_switch.set(not @is_muted) }
 
-pub fn add_score(title: Str, spent: Int) {
-  @score_slot.change(it => it.add(title, spent))
-  @safe_score_slot.change(it => it.add(title, spent))
+pub fn add_score(id: Str, spent: Int) {
+  @score_slot.change(it => it.add(id, spent))
+  @safe_score_slot.change(it => it.add(id, spent))
 }
 
-pub fn journal(title: Str) -> Text { @journals.value.by_title.get(title) else "" }
+pub fn journal(id: Str) -> Text { @journals.value.by_title.get(id) else "" }
 
-pub fn set_journal(title: Str, letters: Str) {
-  @unsaved[title] = letters
+pub fn set_journal(id: Str, letters: Str) {
+  @unsaved[id] = letters
   if @journals.has_failed {
     save_again()
   } else {
-    @journals.change(it => it.by_title[title] = letters)
+    @journals.change(it => it.by_title[id] = letters)
   }
 
   if not @journals.has_failed { @unsaved.clear() }
 
   // A reload has to come back to this track, even if it was opened while storage was full.
-  if @bookmark.has_failed { @bookmark.set(title) }
+  if @bookmark.has_failed { @bookmark.set(id) }
 }
 
 // After a failure, `change` goes on failing if storage has since been cleared, or another tab has
@@ -51,13 +51,9 @@ pub fn set_journal(title: Str, letters: Str) {
 fn save_again() {
   stored = Storage.get(:local, journals_key) else ""
   var newest = json.try_decode<Journals>(stored) else Journals {}
-  for title, letters in @unsaved { newest.by_title[title] = letters }
+  for id, letters in @unsaved { newest.by_title[id] = letters }
   @journals.set(newest)
 }
 
-pub fn set_last_track(index: Int) { @bookmark.set(album.tracks[index].title) }
-
-pub fn last_track() -> Int {
-  title = @bookmark.value
-  album.tracks.find_where(track => track.title == title) else 0
-}
+pub fn set_last_track(id: Str) { @bookmark.set(id) }
+pub fn last_track() -> Text { @bookmark.value }

@@ -4,31 +4,31 @@ import ./track { Track }
 
 pub type Medal = unplayed | silver | gold
 
-// The key is the track's title, so scores survive a change of running order.
+// The key is the track's id, so scores survive a change of running order.
 pub data Scores { best: Map<Text, Int> = Map() }
 Scores is Json
 
-pub fn Scores.add(edit self, title: Str, spent: Int) {
-  claim @best.get(title) == min(spent, old @best.get(title) else spent)
+pub fn Scores.add(edit self, id: Str, spent: Int) {
+  claim @best.get(id) == min(spent, old @best.get(id) else spent)
 
   // Playing again never loses a score or makes one worse.
   claim every played, steps in old @best { @best.get(played) is some(kept) and kept <= steps }
 
   // No other track gains a score, or has its score changed.
-  claim every other: Text { other == title or @best.get(other) == (old @best).get(other) }
+  claim every other: Text { other == id or @best.get(other) == (old @best).get(other) }
 
-  edit fewest = @best.get_or_insert(title, spent)
+  edit fewest = @best.get_or_insert(id, spent)
   if spent < fewest { fewest = spent }
 }
 
 pub fn best_of(a: Scores, b: Scores) -> Scores {
   // No score is lost or made worse, and none is invented.
-  claim every title, steps in a.best { result.best.get(title) is some(kept) and kept <= steps }
-  claim every title, steps in b.best { result.best.get(title) is some(kept) and kept <= steps }
-  claim every title, kept in result.best { a.best.get(title) == kept or b.best.get(title) == kept }
+  claim every id, steps in a.best { result.best.get(id) is some(kept) and kept <= steps }
+  claim every id, steps in b.best { result.best.get(id) is some(kept) and kept <= steps }
+  claim every id, kept in result.best { a.best.get(id) == kept or b.best.get(id) == kept }
 
   var both = a
-  for title, steps in b.best { both.add(title, steps) }
+  for id, steps in b.best { both.add(id, steps) }
   both
 }
 
@@ -39,10 +39,10 @@ pub fn medal_for(track: Track, spent: Int) -> Medal {
 }
 
 pub fn Scores.medal(self, track: Track) -> Medal {
-  claim (result == :unplayed) == not @best.has(track.title)
-  claim (result == :gold) == (@best.get(track.title) is some(fewest) and fewest <= track.par)
+  claim (result == :unplayed) == not @best.has(track.id())
+  claim (result == :gold) == (@best.get(track.id()) is some(fewest) and fewest <= track.par)
 
-  medal_for(track, @best.get(track.title) else return :unplayed)
+  medal_for(track, @best.get(track.id()) else return :unplayed)
 }
 
 pub fn Scores.summary(self, tracks: [Track]) -> Text {

@@ -1,11 +1,24 @@
 // A track is one puzzle: a room, a tape and a battery.
 import ./game { Game }
+import ./link { code_for }
 import ./puzzle { Puzzle, puzzle_of }
 import ./sketch { read_room, read_tape }
 
+pub const side_c_prefix = "side-c/"
+
 // Par is the fewest fresh steps that can get the robot out.
-pub data Track { title: Text, note: Text, tape: Text, par: Size, battery: Size, room: Text }
+pub data Track { title: Text, note: Text, tape: Text, par: Size, battery: Size, room: Text, side_c_id: Text? = none }
   where par <= battery
+
+// What a track's record and half-played room are kept under. On side C, titles can change or repeat.
+pub fn Track.id(self) -> Text { @side_c_id else @title }
+
+pub fn id_for(puzzle: Puzzle) -> Text { "{side_c_prefix}{code_for(puzzle)}" }
+
+// Two side C tracks share a record and a half-played room just when they're the same puzzle.
+pub proof fn ids_tell_puzzles_apart(a: Puzzle, b: Puzzle) {
+  claim (id_for(a) == id_for(b)) == (a == b)
+}
 
 pub fn Track.start(self) -> Game { Game(read_room(@room), read_tape(@tape), @battery) }
 
@@ -17,6 +30,9 @@ pub fn Track.puzzle(self) -> Puzzle {
 }
 
 pub fn track_for(puzzle: Puzzle, title: Str, par: Size) -> Track {
+  claim result.id() == id_for(puzzle) and result.title == title and result.par == par
+
   room = puzzle.room_symbols().chunks(puzzle.width).map(row => row.utf8_lossy()).join("\n")
-  Track { title, note: "", tape: puzzle.tape_letters().utf8_lossy(), par, battery: puzzle.battery, room }
+  tape = puzzle.tape_letters().utf8_lossy()
+  Track { title, note: "", tape, par, battery: puzzle.battery, room, side_c_id: id_for(puzzle) }
 }

@@ -14,3 +14,6 @@
 .entry[aria-current="true"] { background: #ffbe3d60 }
 .name { color: #28439b; font: italic 1.15rem var(--font-label) }
 small { color: #6a5f48 }
+
+.side-c { margin-top: 1.5rem }
+.tally { margin: 0.5rem 0.4rem; color: #6a5f48 }

@@ -4,6 +4,8 @@ import ./album
 import ./disc { Disc }
 import ./player
 import ./saved
+import ./side_c
+import ./track { Track }
 
 pub view TrackList(on.close) {
   <dialog.Dialog class="inlay light" aria-label="Track list" on.close={on.close()}>
@@ -17,22 +19,40 @@ pub view TrackList(on.close) {
       <Side
         name="Side B · Second-hand"
         from={album.side_b_start}
-        to={album.tracks.size}
+        to={album.side_c_start}
         on.pick={on.close()}
       />
     </div>
+    <SideC on.pick={on.close()}/>
   </dialog.Dialog>
 }
 
 view Side(name: Str, from: Int, to: Int, on.pick) {
   <section>
     <h3>{name}</h3>
-    for index in from..to { <Entry index={index} on.pick={on.pick()}/> }
+    for index in from..to {
+      <Entry index={index} track={album.tracks[index]} on.pick={on.pick()}/>
+    }
   </section>
 }
 
-view Entry(index: Int, on.pick) {
-  live track = album.tracks[index]
+view SideC(on.pick) {
+  <section class="side-c">
+    <h3>"Side C · Home recordings"</h3>
+    <p class="tally">
+      if side_c.tracks.is_empty() {
+        "Nothing's been recorded here yet."
+      } else {
+        {saved.results.summary(side_c.tracks)}
+      }
+    </p>
+    for place, track in side_c.tracks key track.id() {
+      <Entry index={album.side_c_start + place} track={track} on.pick={on.pick()}/>
+    }
+  </section>
+}
+
+view Entry(index: Int, track: Track, on.pick) {
   live is_current = index == player.track_index
 
   <button
@@ -40,16 +60,16 @@ view Entry(index: Int, on.pick) {
     aria-current={if @is_current { "true" } else { "false" }}
     autofocus={@is_current}
     on.click={
-      player.open_track(index)
+      player.open_track(track.id())
       on.pick()
     }
   >
     <b>{album.code(index)}</b>
-    <span class="name">{@track.title}</span>
+    <span class="name"><bdi>{track.title}</bdi></span>
     <small>
-      if saved.results.best.get(@track.title) is some(best) { "best {best} · " }
-      "par {@track.par}"
+      if saved.results.best.get(track.id()) is some(best) { "best {best} · " }
+      "par {track.par}"
     </small>
-    <Disc medal={saved.results.medal(@track)} size={26}/>
+    <Disc medal={saved.results.medal(track)} size={26}/>
   </button>
 }

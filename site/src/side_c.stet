@@ -1,0 +1,34 @@
+// The tracks that the player has made or been sent. Each is stored under its own id, so that saving
+// one can't lose another, and in the area that outlasts a crash.
+import json { Json }
+import storage
+import ./link { Title, read_code }
+import ./track { Track, side_c_prefix, track_for }
+
+// The puzzle itself is in the id. An older track has a lower serial number.
+data Label { title: Title, par: Size, serial: Int }
+Label is Json { is_saved = true }
+
+pub var tracks = stored_tracks()
+live other_tabs = storage.watch(side_c_prefix, on.outside_change: @tracks = stored_tracks())
+
+fn stored_ids() -> List<Text> {
+  Storage.keys(:unsent).filter(id => id.starts_with(side_c_prefix))
+}
+
+fn stored_label(id: Str) -> Label? { json.try_decode<Label>(try Storage.get(:unsent, id)) }
+
+fn stored_tracks() -> List<Track> {
+  stored_ids()
+    .filter_map(stored_track)
+    .sorted_by(((serial, _)) => serial)
+    .map(((_, track)) => track)
+}
+
+// One that has been damaged is passed over, and left as it is.
+fn stored_track(id: Str) -> (Int, Track)? {
+  label = try stored_label(id)
+  puzzle = try read_code(try id.strip_prefix(side_c_prefix))
+  if label.par > puzzle.battery or not puzzle.squares.has(:robot) { return none }
+  (label.serial, track_for(puzzle, label.title, label.par))
+}

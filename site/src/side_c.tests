@@ -1,0 +1,93 @@
+import test_tabs { BrowserTab, css, open_tab, wait }
+import ./helpers { game_shown, key_in, pick }
+import ./puzzle { Puzzle, drawn }
+import ./track { id_for }
+
+with test_tabs
+
+// Two plays earn gold, and two fresh steps to the right earn silver.
+pub fn corridor(battery: Int) -> Puzzle { drawn("@.E ... ...", "R", battery) }
+
+pub fn store_track(tab: BrowserTab, puzzle: Puzzle, title: Title, serial: Int) {
+  tab.store(:unsent, id_for(puzzle), json.encode(Label { title, par: 0, serial }))
+}
+
+// Each of side C's tracks, with its number, title and record.
+pub fn side_c_shown(tab: BrowserTab) -> List<Text> {
+  tab.click("Tracks")
+  parts = tab.texts(css(".side-c .entry b, .side-c .name, .side-c .entry small"))
+  tab.click("Close")
+  parts.chunks(3).map(row => row.join(" | "))
+}
+
+// These share a title with each other, and with A1. The older one's id sorts later.
+pub fn open_with_two_tracks() -> BrowserTab {
+  tab = open_tab("/")
+  store_track(tab, corridor(3), "Press Play", 1)
+  store_track(tab, corridor(2), "Press Play", 2)
+  tab.click("Mute")
+  tab
+}
+
+test "side C starts empty" {
+  tab = open_tab("/")
+  tab.click("Tracks")
+  expect tab.texts(css(".tally")) == ["Nothing's been recorded here yet."]
+  expect tab.count(css(".side-c .entry")) == 0
+}
+
+test "side C's tracks are played oldest first, and counted apart from the eighteen" {
+  tab = open_with_two_tracks()
+  pick(tab, "C1")
+  expect tab.texts(css("h2, .charge")) == ["C1 Press Play", "3 steps left"]
+  key_in(tab, ">>")
+  wait(1s)
+  tab.click("Next track")
+  key_in(tab, "RR")
+  expect tab.texts(css(".award p")) == [
+    "Out in 2 fresh steps. It can be done in 0.",
+    "That's the end of side C: 2 of 2 escaped, 1 gold.",
+  ]
+
+  tab.reload()
+  expect side_c_shown(tab)
+    == ["C1 | Press Play | best 0 · par 0", "C2 | Press Play | best 2 · par 0"]
+  tab.click("Tracks")
+  expect tab.texts(css(".summary, .tally")) == ["0 of 18 escaped, 0 gold", "2 of 2 escaped, 1 gold"]
+}
+
+test "side B still ends the tape" {
+  set_time_limit(120s)
+  tab = open_with_two_tracks()
+  pick(tab, "B9")
+  key_in(tab, "R<<<<<<<<<<<<<<<>>>R>>>>>>>>><<<<<<<<")
+  expect tab.is_visible("That's the end of the tape: 1 of 18 escaped, 1 gold.")
+}
+
+test "tracks that share a title each keep their own half-played room" {
+  tab = open_with_two_tracks()
+  var left = List<List<Text>>()
+  for (code, moves) in [("A1", "R"), ("C1", "DD"), ("C2", ">")] {
+    pick(tab, code)
+    expect tab.is_disabled("Undo")
+    key_in(tab, moves)
+    left.push(game_shown(tab))
+  }
+
+  tab.reload()
+  expect game_shown(tab) == left[2]
+  for index, code in ["A1", "C1"] {
+    pick(tab, code)
+    expect game_shown(tab) == left[index]
+  }
+}
+
+test "a track that's been damaged in storage is passed over" {
+  tab = open_with_two_tracks()
+  tab.store(:unsent, id_for(corridor(1)), each("[", `{"title":"A","par":2,"serial":0}`))
+  tab.store(:unsent, "side-c/AAAA", `{"title":"A","par":0,"serial":0}`)
+  store_track(tab, drawn("..E ... ..."), "No Robot", 0)
+  store_track(tab, corridor(4), "Sound", 3)
+  expect side_c_shown(tab).map(row => row.first_bytes(10))
+    == ["C1 | Press", "C2 | Press", "C3 | Sound"]
+}
