@@ -14,7 +14,6 @@ pub view Award(on.show_tracks) {
   live spent = player.current.spent
   live medal = medal_for(player.track, @spent)
   live next = player.track_index + 1
-  live is_on_side_c = player.track.side_c_id is not none
 
   // A press that comes before the card can be seen was meant for the game.
   task arrive {
@@ -46,7 +45,7 @@ pub view Award(on.show_tracks) {
       </button>
     } else {
       <p>
-        if @is_on_side_c {
+        if player.track.is_on_side_c() {
           "That's the end of side C: {saved.results.summary(side_c.tracks)}."
         } else {
           "That's the end of the tape: {saved.results.summary(album.tracks)}."

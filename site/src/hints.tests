@@ -1,5 +1,8 @@
 import test_tabs { BrowserTab, becomes_true, css, open_tab, wait }
-import ./helpers { game_shown, key_in, news, open_track, random_presses }
+import ./album
+import ./helpers { game_shown, key_in, news, open_track, pick, random_presses }
+import ./puzzle { drawn }
+import ./side_c { store_track }
 
 with test_tabs
 
@@ -187,4 +190,24 @@ test "however hastily hints are asked for, the last is answered as if it were th
     hasty.press("h")
     expect hint(calm) == once_answered(hasty)
   }
+}
+
+// A step left jams a crate on the exit, and it would take far too long to find that out.
+test "on side C, a hint gives up at the limit, and works again after an undo" {
+  set_time_limit(120s)
+  tab = open_track("Press Play")
+  room = "E$@....... .......... .......... ..$$$..... " + ".......... ".repeat(3)
+  store_track(tab, drawn(room, "DLLU..", 5), "Jam", 1)
+  pick(tab, "C1")
+  key_in(tab, "L")
+  expect hint(tab) == "That's too much to work out. Undo or restart."
+  expect after_undo(tab) == "" and hint(tab) == "Play 4 cells."
+}
+
+test "a hint isn't carried over to a copy of its track" {
+  tab = open_track("Found Sound")
+  store_track(tab, album.tracks[album.side_b_start].puzzle(), "Copy", 1)
+  expect hint(tab) == "Play 13 cells."
+  pick(tab, "C1")
+  expect news(tab) == "" and hint(tab) == "Play 13 cells."
 }

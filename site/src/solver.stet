@@ -8,6 +8,9 @@ const all_moves: List<Move> = [
   :play, :rewind, :fresh(:up), :fresh(:right), :fresh(:down), :fresh(:left),
 ]
 
+// This takes a few milliseconds.
+pub const leads_per_slice = 1500
+
 // To get out, undo this many times, and then make these moves.
 pub data Route { undos: Int, moves: List<Move> }
 

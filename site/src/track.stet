@@ -13,6 +13,8 @@ pub data Track { title: Text, note: Text, tape: Text, par: Size, battery: Size, 
 // What a track's record and half-played room are kept under. On side C, titles can change or repeat.
 pub fn Track.id(self) -> Text { @side_c_id else @title }
 
+pub fn Track.is_on_side_c(self) -> Bool { @side_c_id is not none }
+
 pub fn id_for(puzzle: Puzzle) -> Text { "{side_c_prefix}{code_for(puzzle)}" }
 
 // Two side C tracks share a record and a half-played room just when they're the same puzzle.

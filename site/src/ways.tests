@@ -5,7 +5,7 @@ import ./track { Track }
 pub fn find_ways(attempt: Attempt, track: Track) -> Ways {
   var survey = Survey(attempt, track.par)
   loop {
-    if survey.advance(100) is some(ways) { return ways }
+    if survey.advance(100) is :found(ways) { return ways }
   }
 }
 
@@ -26,4 +26,18 @@ expect undos_after("Be Kind, Rewind", List.filled(3, Move.fresh(:down))) == (1, 
 
 test "winding alone can put gold out of reach" {
   expect undos_after("Found Sound", [:rewind, :rewind, :play, :play, :play]) == (0, 1)
+}
+
+test "either search can reach the limit" {
+  track =
+    album.tracks.first_where(listed => listed.title == "Found Sound") else panic("no such track")
+  var attempt = Attempt(track.start())
+  var for_gold = Survey(attempt, track.par, limit: 10)
+  expect for_gold.advance(10_000) == :at_limit
+
+  // From here, gold takes 130 positions to find, and silver takes more.
+  for move in [Move.rewind, :rewind, :play, :play, :play] { _ = attempt.perform(move) }
+  var for_silver = Survey(attempt, track.par, limit: 200)
+  expect for_silver.advance(10_000) == :still_looking and for_silver.gold is not none
+  expect for_silver.advance(10_000) == :at_limit
 }
