@@ -1,4 +1,5 @@
 import icons { Icon }
+import router
 import ./album
 import ./award { Award }
 import ./cassette { Cassette }
@@ -6,6 +7,7 @@ import ./commands
 import ./deck { Deck, Tools }
 import ./disc { Disc }
 import ./help { Help }
+import ./inbox
 import ./news { News }
 import ./player
 import ./room_view { RoomInWords, RoomView }
@@ -14,6 +16,21 @@ import ./track_list { TrackList }
 
 var shows_tracks = false
 var shows_help = false
+
+// Nothing is left covering the game, since that's where the link's answer is given.
+task open_link {
+  run while router.fragment() != ""
+  restart on router.fragment()
+
+  show_game()
+  await inbox.receive(router.fragment())
+  show_game()
+}
+
+fn show_game() {
+  @shows_tracks = false
+  @shows_help = false
+}
 
 view Page() {
   <div class="page dark" on.keydown={commands.press(event)}>

@@ -1,5 +1,5 @@
 import random
-import test_tabs { BrowserTab, css, open_tab }
+import test_tabs { BrowserTab, becomes_true, css, open_tab }
 
 // Presses a key for each move: U, R, D and L are fresh steps, > plays and < rewinds.
 pub fn key_in(tab: BrowserTab, moves: Str) {
@@ -27,6 +27,12 @@ pub fn square_shows(tab: BrowserTab, x: Int, y: Int, selector: Str) -> Bool {
 }
 
 pub fn news(tab: BrowserTab) -> Text { tab.texts(css(".news")).join("") }
+
+// A check or a hint takes a while, and says so with an ellipsis.
+pub fn final_news(tab: BrowserTab) -> Text {
+  expect becomes_true(30s, () => not news(tab).ends_with("…"))
+  news(tab)
+}
 
 // Sound needs a real browser, so a muted test runs much faster.
 pub fn open_track(title: Str) -> BrowserTab {
@@ -65,4 +71,16 @@ pub fn random_presses(seed: Int, count: Int) -> List<Control> {
 pub fn game_shown(tab: BrowserTab) -> List<Text> {
   tab.texts(css("h2, .charge, .deck button:not([disabled])"))
     + [tab.name_of(css(".room")), tab.name_of(css(".cassette"))]
+}
+
+// Counts the moves that can be undone, and leaves the game as it was.
+pub fn undos_left(tab: BrowserTab) -> Int {
+  var undos = 0
+  while tab.is_enabled("Undo") {
+    tab.click("Undo")
+    undos += 1
+  }
+
+  for _ in 0..undos { tab.click("Redo") }
+  undos
 }

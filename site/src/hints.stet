@@ -21,7 +21,9 @@ pub live advice: Text? = if work_out.running_for(player.beat) {
 }
 
 pub fn ask() {
-  if player.status != :escaped { work_out(player.beat) }
+  if player.status == :escaped { return }
+  player.announce(none)
+  work_out(player.beat)
 }
 
 // A search that's out of date may not have stopped yet, and mustn't hold up a new one.

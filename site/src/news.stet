@@ -4,8 +4,10 @@ import ./hints
 import ./player
 
 pub view News() {
-  <p class="news" class.urgent={player.status == :fallen or hints.advice is not none} role="status">
-    {hints.advice else @headline}
+  live message = if player.notice is none { hints.advice } else { player.notice }
+
+  <p class="news" class.urgent={player.status == :fallen or @message is not none} role="status">
+    {@message else @headline}
   </p>
 }
 

@@ -22,6 +22,9 @@ pub var visit = saved_visit()
 pub var report: Report? = none
 pub var beat = 0
 
+// This takes the place of the news, until the next change or hint.
+pub var notice: Text? = none
+
 pub live current = @visit.attempt.game
 pub live status = @current.room.status()
 
@@ -57,7 +60,10 @@ fn act(action: Action) {
   saved.set_journal(@track_id, @visit.journal())
 }
 
+pub fn announce(text: Text?) { @notice = text }
+
 fn note_change(latest: Report?) {
+  @notice = none
   @report = latest
   @beat += 1
 }

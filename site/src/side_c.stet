@@ -2,8 +2,13 @@
 // one can't lose another, and in the area that outlasts a crash.
 import json { Json }
 import storage
+import ./check { Check, Solved, Verdict }
 import ./link { Title, read_code }
-import ./track { Track, side_c_prefix, track_for }
+import ./puzzle { Puzzle }
+import ./solver { leads_per_slice }
+import ./track { Track, id_for, side_c_prefix, track_for }
+
+pub const cannot_keep = "This browser can't keep the track. Its storage may be full."
 
 // The puzzle itself is in the id. An older track has a lower serial number.
 data Label { title: Title, par: Size, serial: Int }
@@ -31,4 +36,25 @@ fn stored_track(id: Str) -> (Int, Track)? {
   puzzle = try read_code(try id.strip_prefix(side_c_prefix))
   if label.par > puzzle.battery or not puzzle.squares.has(:robot) { return none }
   (label.serial, track_for(puzzle, label.title, label.par))
+}
+
+pub fn has(id: Str) -> Bool { @tracks.any(track => track.id() == id) }
+
+// The page draws between slices.
+pub fn check(puzzle: Puzzle) -> Verdict {
+  var under_way = Check(puzzle)
+  loop {
+    if under_way.advance(leads_per_slice) is some(verdict) { return verdict }
+    await sleep(1ms)
+  }
+}
+
+// Adds a track, or renames it. If the browser can't keep it, this returns false and changes nothing.
+pub fn keep(solved: Solved, title: Title) -> Bool {
+  id = id_for(solved.puzzle)
+  newest = stored_ids().filter_map(other => stored_label(other)?.serial).max() else 0
+  label = Label { title, par: solved.par, serial: stored_label(id)?.serial else (newest + 1) }
+  if not Storage.set(:unsent, id, json.encode(label)) { return false }
+  @tracks = stored_tracks()
+  true
 }
