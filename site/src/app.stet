@@ -1,5 +1,6 @@
 import icons { Icon }
 import router
+import widgets/dialog
 import ./album
 import ./award { Award }
 import ./cassette { Cassette }
@@ -12,7 +13,10 @@ import ./news { News }
 import ./player
 import ./room_view { RoomInWords, RoomView }
 import ./saved
+import ./side_c
 import ./track_list { TrackList }
+
+claim before side_c.delete(_) { dialog.confirm returned true }
 
 var shows_tracks = false
 var shows_help = false
@@ -47,6 +51,7 @@ view Page() {
     </main>
     if @shows_tracks { <TrackList on.close={@shows_tracks = false}/> }
     if @shows_help { <Help on.close={@shows_help = false}/> }
+    <dialog.ConfirmDialog/>
   </div>
 }
 

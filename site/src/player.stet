@@ -39,6 +39,13 @@ pub fn open_track(id: Str) {
   note_change(none)
 }
 
+// It may have been deleted in this tab or another.
+task leave_deleted_track {
+  run while index_of(@track_id) is none
+
+  open_track(album.tracks[0].id())
+}
+
 fn saved_visit() -> Visit { resume(@track.start(), saved.journal(@track_id)) }
 
 pub fn perform(move: Move) { act(:make(move)) }

@@ -21,6 +21,13 @@ pub fn Scores.add(edit self, id: Str, spent: Int) {
   if spent < fewest { fewest = spent }
 }
 
+pub fn Scores.remove(edit self, id: Str) {
+  claim not @best.has(id)
+  claim every other: Text { other == id or @best.get(other) == (old @best).get(other) }
+
+  _ = @best.swap_remove(id)
+}
+
 pub fn best_of(a: Scores, b: Scores) -> Scores {
   // No score is lost or made worse, and none is invented.
   claim every id, steps in a.best { result.best.get(id) is some(kept) and kept <= steps }

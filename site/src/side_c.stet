@@ -5,6 +5,7 @@ import storage
 import ./check { Check, Solved, Verdict }
 import ./link { Title, read_code }
 import ./puzzle { Puzzle }
+import ./saved
 import ./solver { leads_per_slice }
 import ./track { Track, id_for, side_c_prefix, track_for }
 
@@ -49,12 +50,22 @@ pub fn check(puzzle: Puzzle) -> Verdict {
   }
 }
 
-// Adds a track, or renames it. If the browser can't keep it, this returns false and changes nothing.
+// Adds a track, or renames it. If the browser can't keep it, this returns false and changes
+// nothing.
 pub fn keep(solved: Solved, title: Title) -> Bool {
   id = id_for(solved.puzzle)
   newest = stored_ids().filter_map(other => stored_label(other)?.serial).max() else 0
-  label = Label { title, par: solved.par, serial: stored_label(id)?.serial else (newest + 1) }
+  old_serial = stored_label(id)?.serial
+  label = Label { title, par: solved.par, serial: old_serial else (newest + 1) }
   if not Storage.set(:unsent, id, json.encode(label)) { return false }
+
+  // If it was once deleted, a crash or another tab may have put back what went with it.
+  if old_serial is none { saved.forget(id) }
   @tracks = stored_tracks()
   true
+}
+
+pub fn delete(id: Str) {
+  if Storage.set(:unsent, id, none) { saved.forget(id) }
+  @tracks = stored_tracks()
 }

@@ -1,5 +1,6 @@
-import test_tabs { BrowserTab, css, open_tab, wait }
-import ./helpers { game_shown, key_in, pick }
+import test_tabs { BrowserTab, TabStorageArea, css, open_tab, wait }
+import ./helpers { game_shown, key_in, pick, undos_left }
+import ./inbox { follow, link_to }
 import ./puzzle { Puzzle, drawn }
 import ./track { id_for }
 
@@ -90,4 +91,78 @@ test "a track that's been damaged in storage is passed over" {
   store_track(tab, corridor(4), "Sound", 3)
   expect side_c_shown(tab).map(row => row.first_bytes(10))
     == ["C1 | Press", "C2 | Press", "C3 | Sound"]
+}
+
+pub fn delete_track(tab: BrowserTab, code: Str, answer: Str = "Delete") {
+  tab.click("Tracks")
+  tab.click("Delete {code}")
+  tab.click(css("dialog.confirm button", text: answer))
+  tab.click("Close")
+}
+
+// Each has a record, and a room with one move to undo.
+fn play_a_little(tab: BrowserTab) {
+  for (code, route) in [("A1", "RRU>>>>>>>>"), ("C1", ">>"), ("C2", "RR")] {
+    pick(tab, code)
+    key_in(tab, route)
+    pick(tab, code)
+    key_in(tab, "<")
+  }
+}
+
+test "Delete asks first, and takes one track's record and room, and no other's" {
+  tab = open_with_two_tracks()
+  play_a_little(tab)
+  delete_track(tab, "C1", answer: "Cancel")
+  expect side_c_shown(tab).size == 2
+
+  delete_track(tab, "C1")
+  expect tab.texts(css("h2, .charge")) == ["C1 Press Play", "2 steps left"]
+  for (area, key) in [
+    (TabStorageArea.local, "scores"),
+    (:unsent, "safe_scores"),
+    (:local, "journals"),
+  ] {
+    stored = tab.stored(area, key) else ""
+    expect stored.contains(id_for(corridor(2))) and not stored.contains(id_for(corridor(3)))
+  }
+
+  tab.reload()
+  expect side_c_shown(tab) == ["C1 | Press Play | best 2 · par 0"] and undos_left(tab) == 1
+  pick(tab, "A1")
+  expect undos_left(tab) == 1
+  tab.click("Tracks")
+  expect tab.texts(css(".summary")) == ["1 of 18 escaped, 1 gold"]
+}
+
+test "every tab leaves a deleted track, which is new if it's added again" {
+  tab = open_with_two_tracks()
+  play_a_little(tab)
+  other = open_tab("/")
+  expect other.texts(css("h2")) == ["C2 Press Play"]
+  before_deleting = ["scores", "journals"].map(key => (key, tab.stored(:local, key)))
+  delete_track(tab, "C2")
+  for open in [tab, other] {
+    expect open.texts(css("h2")) == ["A1 Press Play"] and undos_left(open) == 1
+  }
+
+  // This is what a crash would leave.
+  if each(false, true) {
+    for (key, text) in before_deleting { tab.store(:local, key, text) }
+  }
+
+  expect follow(other, link_to(corridor(2), "Again")) == "" and other.is_disabled("Undo")
+  expect side_c_shown(tab) == ["C1 | Press Play | best 0 · par 0", "C2 | Again | par 0"]
+}
+
+test "a track can be deleted while storage is full, and its unsaved moves go with it" {
+  tab = open_with_two_tracks()
+  pick(tab, "C1")
+  tab.set_storage_full(true)
+  key_in(tab, "D")
+  delete_track(tab, "C1")
+  tab.set_storage_full(false)
+  key_in(tab, "R")
+  expect side_c_shown(tab).size == 1
+  expect tab.stored(:local, "journals") == `{"by_title":{"Press Play":"R"}}`
 }

@@ -1,3 +1,7 @@
+.listing { display: flex; align-items: center; border-bottom: 1px solid #d8c9a3 }
+.actions { display: flex; margin-left: auto }
+.actions button { padding-inline: 0.5rem; color: #6a5f48; font-size: 0.85rem }
+
 .entry {
   display: grid;
   grid-template-columns: 1.5rem 1fr auto auto;
@@ -5,7 +9,6 @@
   gap: 0.5rem;
   width: 100%;
   padding: 0.5rem 0.4rem;
-  border-bottom: 1px solid #d8c9a3;
   border-radius: 0;
   text-align: left;
 }

@@ -37,7 +37,7 @@ view Side(name: Str, from: Int, to: Int, on.pick) {
 }
 
 view SideC(on.pick) {
-  <section class="side-c">
+  <section class="side-c" tabindex="-1">
     <h3>"Side C · Home recordings"</h3>
     <p class="tally">
       if side_c.tracks.is_empty() {
@@ -52,7 +52,30 @@ view SideC(on.pick) {
   </section>
 }
 
+fn ask_to_delete(track: Track, code: Str) {
+  id = track.id()
+  detail = "“{track.title}” will be removed, with its record and its half-played room."
+  if await dialog.confirm("Delete {code}?", detail: detail, accept: "Delete", is_destructive: true) {
+    side_c.delete(id)
+  }
+}
+
 view Entry(index: Int, track: Track, on.pick) {
+  live code = album.code(index)
+
+  <div class="listing">
+    <PlayButton index={index} track={track} on.pick={on.pick()}/>
+    <div class="actions">
+      if track.is_on_side_c() {
+        <button class="ghost" aria-label="Delete {@code}" on.click={await ask_to_delete(track, @code)}>
+          "Delete"
+        </button>
+      }
+    </div>
+  </div>
+}
+
+view PlayButton(index: Int, track: Track, on.pick) {
   live is_current = index == player.track_index
 
   <button
