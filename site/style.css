@@ -41,6 +41,8 @@ dialog.inlay {
     var(--paper);
 }
 
+dialog.share { width: min(32rem, 100vw - 1.5rem) }
+
 .inlay header { display: flex; flex-wrap: nowrap; align-items: baseline; gap: 1rem }
 .inlay header button { flex: none; margin-left: auto }
 .inlay h2 { flex: none; font: italic 700 1.8rem var(--font-label) }

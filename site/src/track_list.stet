@@ -4,6 +4,7 @@ import ./album
 import ./disc { Disc }
 import ./player
 import ./saved
+import ./share { Share }
 import ./side_c
 import ./track { Track }
 
@@ -61,17 +62,20 @@ fn ask_to_delete(track: Track, code: Str) {
 }
 
 view Entry(index: Int, track: Track, on.pick) {
+  var is_sharing = false
   live code = album.code(index)
 
   <div class="listing">
     <PlayButton index={index} track={track} on.pick={on.pick()}/>
     <div class="actions">
       if track.is_on_side_c() {
+        <button class="ghost" aria-label="Share {@code}" on.click={@is_sharing = true}>"Share"</button>
         <button class="ghost" aria-label="Delete {@code}" on.click={await ask_to_delete(track, @code)}>
           "Delete"
         </button>
       }
     </div>
+    if @is_sharing { <Share track={track} on.close={@is_sharing = false}/> }
   </div>
 }
 
