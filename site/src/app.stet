@@ -14,6 +14,8 @@ import ./player
 import ./room_view { RoomInWords, RoomView }
 import ./saved
 import ./side_c
+import ./studio
+import ./studio_view { Studio }
 import ./track_list { TrackList }
 
 claim before side_c.delete(_) { dialog.confirm returned true }
@@ -34,32 +36,45 @@ task open_link {
 fn show_game() {
   @shows_tracks = false
   @shows_help = false
+  studio.close()
 }
 
 view Page() {
   <div class="page dark" on.keydown={commands.press(event)}>
     <Masthead/>
-    <main key={player.track_id}>
-      <Title/>
-      <div class="stage">
-        <RoomView/>
-        <RoomInWords/>
-        if player.status == :escaped { <Award on.show_tracks={@shows_tracks = true}/> }
-      </div>
-      <News/>
-      <div class="deck"><Cassette/><Deck/><Tools/></div>
-    </main>
+    if studio.is_open and studio.draft is some(draft) { <Studio draft={draft}/> } else { <Playing key={player.track_id}/> }
     if @shows_tracks { <TrackList on.close={@shows_tracks = false}/> }
     if @shows_help { <Help on.close={@shows_help = false}/> }
     <dialog.ConfirmDialog/>
   </div>
 }
 
+view Playing() {
+  <main>
+    <Title/>
+    <div class="stage">
+      <RoomView/>
+      <RoomInWords/>
+      if player.status == :escaped { <Award on.show_tracks={@shows_tracks = true}/> }
+    </div>
+    <News/>
+    <div class="deck"><Cassette/><Deck/><Tools/></div>
+  </main>
+}
+
 view Masthead() {
-  <header class.has-warning={saved.has_unsaved_moves}>
+  live warning: Text? = if studio.is_open and studio.is_unkept {
+    "Your draft isn't being saved."
+  } else if saved.has_unsaved_moves {
+    "Your moves aren't being saved."
+  } else {
+    none
+  }
+
+  <header class.has-warning={@warning is not none}>
     <h1>"Rewind " <em>"with a pencil"</em></h1>
     <p class="unsaved" role="status">
-      if saved.has_unsaved_moves { <strong>"Your moves aren't being saved."</strong> }
+      if @warning is some(words) { <strong>{words}</strong> }
     </p>
     <button class="ghost" aria-label="Tracks" on.click={@shows_tracks = true}>
       <Icon name={icons.list_music}/><span class="wide-only">"Tracks"</span>

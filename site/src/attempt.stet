@@ -4,7 +4,7 @@ import extra/undo
 import ./game { Game, Move, Stride }
 
 // This is days of winding, so nobody runs out of undo.
-const most_undos = 1_000_000
+pub const most_undos = 1_000_000
 
 pub type Action = make(Move) | undo | redo | restart
 

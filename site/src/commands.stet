@@ -3,6 +3,8 @@ import widgets/shortcuts { Command }
 import ./game { Move }
 import ./hints
 import ./player
+import ./puzzle { Mark }
+import ./studio
 
 // A held key repeats faster than the robot can be followed, so it's slowed to this.
 const repeat_ms = 150.0
@@ -31,11 +33,21 @@ const other_keys: List<Command<Order>> = [
   Command { id: :redo, label: "Redo", keys: "mod+shift+z" },
 ]
 
+type StudioOrder = undo | redo | pick(Mark)
+
+const studio_keys: List<Command<StudioOrder>> = [
+  Command { id: :undo, label: "Undo", keys: "z" },
+  Command { id: :redo, label: "Redo", keys: "y" },
+  Command { id: :undo, label: "Undo", keys: "mod+z" },
+  Command { id: :redo, label: "Redo", keys: "mod+shift+z" },
+] + Mark.all.map(mark => Command { id: StudioOrder.pick(mark), label: mark.label, keys: "{Int(mark) + 1}" })
+
 var listener = shortcuts.Listener()
 var last_press_ms = 0.0
 
 pub fn press(event: KeyEvent) {
   as_latin = KeyEvent { ..event, key: key_meant(event.key, event.code) }
+  if studio.is_open { return press_in_studio(as_latin) }
   order = @listener.press(as_latin, main_keys + other_keys) else return
   is_too_soon = event.time_stamp - @last_press_ms < repeat_ms
   if event.repeat and (is_too_soon or not may_repeat(order)) { return }
@@ -47,6 +59,15 @@ pub fn press(event: KeyEvent) {
     :redo => player.redo()
     :restart => player.restart()
     :hint => hints.ask()
+  }
+}
+
+fn press_in_studio(event: KeyEvent) {
+  order = @listener.press(event, studio_keys) else return
+  match order {
+    :undo => studio.undo()
+    :redo => studio.redo()
+    :pick(mark) => studio.pick_brush(mark)
   }
 }
 

@@ -23,3 +23,18 @@ pub data Spot { x: Int, y: Int }
 pub fn Spot.toward(self, direction: Direction) -> Spot {
   Spot { x: @x + direction.dx, y: @y + direction.dy }
 }
+
+// The squares along a straight line, from the one after this to the end.
+pub fn Spot.line_to(self, end: Spot) -> List<Spot> {
+  (dx, dy) = (end.x - @x, end.y - @y)
+  steps = max(dx.abs(), dy.abs())
+  List.filled_by(steps, done => Spot {
+    x: @x + nearest(dx * (done + 1), steps),
+    y: @y + nearest(dy * (done + 1), steps),
+  })
+}
+
+fn nearest(dividend: Int, divisor: Int) -> Int { (2 * dividend + divisor).floor_div(2 * divisor) }
+
+expect Spot { x: 3, y: 0 }.line_to(Spot { x: 0, y: 1 })
+  == [Spot { x: 2, y: 0 }, Spot { x: 1, y: 1 }, Spot { x: 0, y: 1 }]

@@ -132,6 +132,10 @@ pub fn puzzle_of(width: Int, height: Int, room: [u8], tape: [u8], battery: Int) 
 pub fn Puzzle.room_symbols(self) -> List<u8> { @squares.map(mark => u8(mark.symbol)) }
 pub fn Puzzle.tape_letters(self) -> List<u8> { @cells.map(letter_for) }
 
+pub fn Puzzle.sketch(self) -> Text {
+  @room_symbols().chunks(@width).map(row => row.utf8_lossy()).join("\n")
+}
+
 fn mark_for(symbol: u8) -> Mark? { Mark.all.first_where(mark => mark.symbol == symbol) }
 
 table letter_for(cell: Direction?) -> u8 {

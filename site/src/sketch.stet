@@ -18,7 +18,7 @@ fn read_tile(symbol: u8) -> Tile {
   }
 }
 
-fn spots_of(lines: [Str], wanted: u8) -> List<Spot> {
+pub fn spots_of(lines: [Str], wanted: u8) -> List<Spot> {
   var spots = List<Spot>()
   for y, line in lines {
     for x, symbol in line.bytes {
@@ -29,11 +29,14 @@ fn spots_of(lines: [Str], wanted: u8) -> List<Spot> {
   spots
 }
 
+pub fn read_plan(lines: [Str]) -> Plan {
+  Plan { rows: lines.map(line => line.bytes.map(read_tile)), plates: spots_of(lines, '_') }
+}
+
 pub fn read_room(sketch: Str) -> Room {
   lines = sketch.lines()
-  rows = lines.map(line => line.bytes.map(read_tile))
   [robot] = spots_of(lines, '@') else panic("a room needs exactly one robot")
-  var room = Room(Plan { rows, plates: spots_of(lines, '_') }, robot)
+  var room = Room(read_plan(lines), robot)
 
   // allow(slow-guard): A room has only a few crates, and is read once.
   for spot in spots_of(lines, '$') { room.add_crate(spot) }

@@ -5,13 +5,24 @@ import ./room { Plan, Room }
 pub const tile_size = 64
 
 pub view Square(room: Room, spot: Spot) {
-  live tile = room.plan.tile(spot)
+  <Ground
+    plan={room.plan.value}
+    spot={spot}
+    collapsed={room.collapsed}
+    has_crate={room.has_crate(spot)}
+    is_solid={room.is_solid(spot)}
+  />
+}
+
+// The defaults are for the studio, where nothing has moved and there may be no robot.
+pub view Ground(plan: Plan, spot: Spot, collapsed: [Spot] = [], has_crate: Bool = false, is_solid: Bool = true) {
+  live tile = plan.tile(spot)
 
   <g transform="translate({spot.x * tile_size} {spot.y * tile_size})" data-spot="{spot.x},{spot.y}">
     if @tile == :wall {
-      <Wall plan={room.plan.value} spot={spot}/>
-    } else if is_pit(room, spot) {
-      <Hole has_rim={not is_pit(room, spot.toward(:up))}/>
+      <Wall plan={plan} spot={spot}/>
+    } else if is_pit(plan, collapsed, spot) {
+      <Hole has_rim={not is_pit(plan, collapsed, spot.toward(:up))}/>
     } else {
       <rect
         class="floor"
@@ -22,23 +33,23 @@ pub view Square(room: Room, spot: Spot) {
         height="64"
       />
       match @tile {
-        :exit => <Exit outward={way_out(room.plan.value, spot)}/>
+        :exit => <Exit outward={way_out(plan, spot)}/>
         :cracked => <Cracks/>
-        :plate => <Plate is_held={room.has_crate(spot)}/>
-        :gate => <Gate is_open={not room.is_solid(spot)}/>
+        :plate => <Plate is_held={has_crate}/>
+        :gate => <Gate is_open={not is_solid}/>
         else => {}
       }
-      if room.plan.tile(spot.toward(:up)) == :wall {
+      if plan.tile(spot.toward(:up)) == :wall {
         <rect class="shade" x="-32" y="-32" width="64" height="8"/>
       }
     }
-    if room.collapsed.has(spot) { <g class="crumbling"><Cracks/></g> }
+    if collapsed.has(spot) { <g class="crumbling"><Cracks/></g> }
   </g>
 }
 
 // A hole is still drawn once it's filled, since the crate is drawn inside it.
-fn is_pit(room: Room, spot: Spot) -> Bool {
-  room.plan.tile(spot) == :hole or room.collapsed.has(spot)
+fn is_pit(plan: Plan, collapsed: [Spot], spot: Spot) -> Bool {
+  plan.tile(spot) == :hole or collapsed.has(spot)
 }
 
 fn way_out(plan: Plan, exit: Spot) -> Direction {

@@ -34,7 +34,7 @@ pub fn Track.puzzle(self) -> Puzzle {
 pub fn track_for(puzzle: Puzzle, title: Str, par: Size) -> Track {
   claim result.id() == id_for(puzzle) and result.title == title and result.par == par
 
-  room = puzzle.room_symbols().chunks(puzzle.width).map(row => row.utf8_lossy()).join("\n")
+  room = puzzle.sketch()
   tape = puzzle.tape_letters().utf8_lossy()
   Track { title, note: "", tape, par, battery: puzzle.battery, room, side_c_id: id_for(puzzle) }
 }

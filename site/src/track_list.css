@@ -20,3 +20,4 @@ small { color: #6a5f48 }
 
 .side-c { margin-top: 1.5rem }
 .tally { margin: 0.5rem 0.4rem; color: #6a5f48 }
+.row { margin: 0.5rem 0.4rem }

@@ -6,6 +6,7 @@ import ./player
 import ./saved
 import ./share { Share }
 import ./side_c
+import ./studio
 import ./track { Track }
 
 pub view TrackList(on.close) {
@@ -47,6 +48,17 @@ view SideC(on.pick) {
         {saved.results.summary(side_c.tracks)}
       }
     </p>
+    <div class="row">
+      <button class="primary" on.click={if await studio.begin(studio.new_draft()) { await on.pick() }}>
+        "New track"
+      </button>
+      if studio.draft is not none {
+        <button on.click={
+          studio.open()
+          on.pick()
+        }>"Continue draft"</button>
+      }
+    </div>
     for place, track in side_c.tracks key track.id() {
       <Entry index={album.side_c_start + place} track={track} on.pick={on.pick()}/>
     }
@@ -88,6 +100,7 @@ view PlayButton(index: Int, track: Track, on.pick) {
     autofocus={@is_current}
     on.click={
       player.open_track(track.id())
+      studio.close()
       on.pick()
     }
   >

@@ -1,0 +1,125 @@
+// The one draft, and all that can be done to it.
+import json { Json }
+import storage
+import extra/undo
+import widgets/dialog
+import ./attempt { most_undos }
+import ./grid { Spot }
+import ./link { code_for, read_code }
+import ./puzzle { Height, Mark, Puzzle, Width, bare_floor }
+
+// The title is whatever has been typed so far, and may not be one that can be saved.
+pub data Draft { title: Text, puzzle: Puzzle }
+
+data StoredDraft { title: Text, code: Text }
+StoredDraft is Json
+
+// All the changes in a run are one step to undo. A stroke keeps the puzzle that it began on.
+type Run = stroke(Puzzle)
+
+var history = undo.History<Draft>.new(max_steps: most_undos)
+var run: Run? = none
+pub var brush = Mark.wall
+pub var message = ""
+
+// The draft is saved at every change, so the masthead warns of a failure, as it does for moves.
+live slot =
+  storage.slot<StoredDraft?>("draft", none, shows_notice: false, on.outside_change: forget_past())
+
+live door = storage.slot("in_studio", false, area: :session, shows_notice: false)
+
+pub live draft = read_draft(@slot.value)
+pub live is_open = @door.value and @draft is not none
+pub live is_unkept = @slot.has_failed
+pub live can_undo = @history.can_undo()
+pub live can_redo = @history.can_redo()
+
+fn read_draft(stored: StoredDraft?) -> Draft? {
+  StoredDraft { title, code } = try stored
+  Draft { title, puzzle: try read_code(code) }
+}
+
+fn store(next: Draft) {
+  if next.puzzle != @draft?.puzzle { @message = "" }
+  @slot.set(StoredDraft { title: next.title, code: code_for(next.puzzle) })
+}
+
+// The draft has been replaced, here or in another tab, so nothing that was known of it holds.
+fn forget_past() {
+  @history.clear()
+  @run = none
+  @message = ""
+  if @draft is none { close() }
+}
+
+pub fn open() { @door.set(true) }
+
+pub fn close() {
+  if @door.value { @door.set(false) }
+}
+
+pub fn new_draft() -> Draft { Draft { title: "Untitled", puzzle: bare_floor() } }
+
+// Returns false if the player would rather keep the draft that's there.
+pub fn begin(fresh: Draft) -> Bool {
+  if @draft is some(unsaved) {
+    detail = "“{unsaved.title}” hasn't been saved to side C, and there's room for only one draft."
+    if not await dialog.confirm(
+      "Replace your draft?",
+      detail: detail,
+      accept: "Replace",
+      decline: "Keep it",
+      is_destructive: true,
+    ) {
+      return false
+    }
+  }
+
+  store(fresh)
+  forget_past()
+  open()
+  true
+}
+
+fn change(part_of: Run?, make_change: fn(edit Draft)) {
+  before = @draft else return
+  var after = copy before
+  make_change(edit after)
+  if after == before { return }
+  if part_of is none or part_of != @run { @history.record(before) }
+  @run = part_of
+  store(after)
+}
+
+pub fn end_run() { @run = none }
+
+pub fn undo() {
+  var earlier = copy @draft else return
+  if @history.undo(edit earlier) { store(earlier) }
+  end_run()
+}
+
+pub fn redo() {
+  var later = copy @draft else return
+  if @history.redo(edit later) { store(later) }
+  end_run()
+}
+
+pub fn pick_brush(mark: Mark) { @brush = mark }
+
+// Carries on a stroke, which lasts until `end_run`. It may stray outside the room.
+pub fn paint(spot: Spot) {
+  now = @draft?.puzzle else return
+  if not now.has_square(spot) { return }
+  start = if @run is some(:stroke(first)) { first } else { now }
+
+  // The robot is carried over the room, and leaves no trail of floor.
+  var painted = if @brush == :robot { start } else { now }
+  if painted.paint(spot, @brush) {
+    change(:stroke(start), it => it.puzzle = painted)
+  } else {
+    @message = "A room can have no more than four crates."
+  }
+}
+
+pub fn resize(width: Width, height: Height) { change(none, it => it.puzzle.resize(width, height)) }

@@ -1,0 +1,167 @@
+import test_tabs { BrowserTab, css, open_tab }
+import ./helpers { game_shown, is_drawn_at, key_in, open_track, pick }
+
+with test_tabs
+
+pub fn new_track(tab: BrowserTab, width: Int, height: Int) {
+  tab.click("Tracks")
+  tab.click("New track")
+  if tab.count("Replace") == 1 { tab.click("Replace") }
+  tab.type("Width", "{width}")
+  tab.type("Height", "{height}")
+}
+
+pub fn open_studio(width: Int, height: Int) -> BrowserTab {
+  tab = open_tab("/")
+  tab.click("Mute")
+  new_track(tab, width, height)
+  tab
+}
+
+// Rows and columns count from 1, as they do in the ticket.
+pub fn square(row: Int, column: Int) -> Text { css("#square-{column - 1}-{row - 1}") }
+
+pub fn paint_at(tab: BrowserTab, brush: Str, squares: [(Int, Int)]) {
+  tab.click(brush)
+  for (row, column) in squares { tab.press_in(square(row, column), "space") }
+}
+
+// The room as its buttons name it, in a sketch's symbols, with a space after each row but the last.
+pub fn room_shown(tab: BrowserTab) -> Text {
+  width = tab.value("Width").to_int() else panic("the width isn't a number")
+  var rows = List<Text>()
+  for row in 1..=tab.count(css(".squares button")) / width {
+    var symbols = ""
+    for column in 1..=width {
+      name = tab.name_of(square(row, column))
+      mark =
+        Mark.all.first_where(it => name == "Row {row}, column {column}: {it.label.lower_ascii()}")
+      symbols.push(mark?.symbol else panic("a square has the wrong name"))
+    }
+
+    rows.push(symbols)
+  }
+
+  rows.join(" ")
+}
+
+pub fn answer(tab: BrowserTab) -> Text { tab.texts(css(".answer")).join("") }
+
+fn drag(tab: BrowserTab, through: [(Int, Int)]) {
+  for index, (row, column) in through {
+    tab.point_at(square(row, column), 10.0, 10.0)
+    if index == 0 { tab.pointer_down() }
+  }
+
+  tab.pointer_up()
+}
+
+test "a click paints each kind of square, which is drawn as it is in the game" {
+  set_time_limit(120s)
+  tab = open_studio(3, 3)
+  for index, mark in Mark.all {
+    tab.click(mark.label)
+    tab.click(square(index / 3 + 1, index % 3 + 1))
+  }
+
+  expect room_shown(tab) == "#.% O_= E@$"
+  for (spot, drawing) in [
+    ("0,0", ".wall"), ("2,0", ".cracks"), ("0,1", ".hole"), ("1,1", ".plate"), ("2,1", ".gate"),
+    ("0,2", ".exit"),
+  ] {
+    expect tab.count(css(".board [data-spot='{spot}'] {drawing}")) == 1
+  }
+
+  expect is_drawn_at(tab, ".board .robot", 1, 2) and is_drawn_at(tab, ".board .crate", 2, 2)
+}
+
+test "a drag paints every square on its way, as one step, and carries the robot over them" {
+  set_time_limit(120s)
+  tab = open_studio(5, 3)
+  drag(tab, [(1, 1), (1, 5), (3, 5)])
+  tab.hover(square(3, 1))
+  expect room_shown(tab) == "##### ....# ....#"
+  tab.click("Robot")
+  drag(tab, [(1, 1), (1, 4)])
+  expect room_shown(tab) == "###@# ....# ....#"
+  tab.click("Crate")
+  drag(tab, [(3, 1), (3, 5)])
+  expect room_shown(tab) == "###@# ....# $$$$#"
+  expect answer(tab) == "A room can have no more than four crates."
+
+  for _ in 0..2 { tab.click("Undo") }
+  expect room_shown(tab) == "##### ....# ....#"
+  tab.click("Redo")
+  expect room_shown(tab) == "###@# ....# ....#"
+}
+
+test "the keys paint, undo and redo in the studio, and don't reach the game" {
+  tab = open_track("Duet")
+  key_in(tab, "<")
+  before = game_shown(tab)
+  new_track(tab, 3, 3)
+  tab.focus(square(1, 1))
+  for key in ["up", "8", "space", "right", "right", "right", "down", "7", "enter", "e", "r", "z"] {
+    tab.press(key)
+  }
+
+  expect room_shown(tab) == "@.. ... ..."
+  tab.press("y")
+  expect room_shown(tab) == "@.. ..E ..." and tab.is_disabled("Redo")
+  tab.click("Leave the studio")
+  expect game_shown(tab) == before
+}
+
+test "what resizing drops comes back by Undo, and not by growing again" {
+  tab = open_studio(4, 4)
+  paint_at(tab, "Robot", [(4, 4)])
+  tab.type("Width", "3")
+  expect tab.count(css(".squares [tabindex='0']")) == 1
+  tab.type("Width", "4")
+  expect room_shown(tab) == ".... .... .... ...."
+  for _ in 0..2 { tab.click("Undo") }
+  expect room_shown(tab) == ".... .... .... ...@"
+}
+
+test "the draft outlasts a reload and a game, and is replaced only on a yes" {
+  tab = open_studio(3, 3)
+  paint_at(tab, "Hole", [(2, 2)])
+  tab.reload()
+  expect room_shown(tab) == "... .O. ..."
+  pick(tab, "B2")
+  tab.reload()
+  expect tab.texts(css("h2")) == ["B2 Punch In"]
+
+  tab.click("Tracks")
+  tab.click("New track")
+  tab.click("Keep it")
+  tab.click("Continue draft")
+  paint_at(tab, "Wall", [(1, 1)])
+  expect room_shown(tab) == "#.. .O. ..."
+  tab.click("Tracks")
+  tab.click("New track")
+  tab.click("Replace")
+  expect room_shown(tab) == "....... ".repeat(5).trim() and tab.is_disabled("Undo")
+}
+
+test "two tabs share the one draft, and neither's Undo can erase the other's work" {
+  first = open_studio(3, 3)
+  second = open_tab("/")
+  second.click("Tracks")
+  second.click("Continue draft")
+  paint_at(first, "Exit", [(1, 1)])
+  paint_at(second, "Gate", [(3, 3)])
+  expect room_shown(first) == "E.. ... ..=" and first.is_disabled("Undo")
+}
+
+test "the page says so while the draft can't be kept" {
+  tab = open_studio(3, 3)
+  tab.set_storage_full(true)
+  paint_at(tab, "Wall", [(1, 1)])
+  expect tab.is_visible("Your draft isn't being saved.")
+  tab.set_storage_full(false)
+  paint_at(tab, "Wall", [(1, 2)])
+  expect not tab.is_visible("Your draft isn't being saved.")
+  tab.reload()
+  expect room_shown(tab) == "##. ... ..."
+}
