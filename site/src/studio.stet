@@ -6,7 +6,8 @@ import widgets/dialog
 import ./attempt { most_undos }
 import ./grid { Spot }
 import ./link { code_for, read_code }
-import ./puzzle { Height, Mark, Puzzle, Width, bare_floor }
+import ./puzzle { Bars, Height, Length, Mark, Puzzle, Width, bare_floor }
+import ./side_c
 
 // The title is whatever has been typed so far, and may not be one that can be saved.
 pub data Draft { title: Text, puzzle: Puzzle }
@@ -40,7 +41,7 @@ fn read_draft(stored: StoredDraft?) -> Draft? {
 }
 
 fn store(next: Draft) {
-  if next.puzzle != @draft?.puzzle { @message = "" }
+  if next.puzzle != @draft?.puzzle { drop_answer() }
   @slot.set(StoredDraft { title: next.title, code: code_for(next.puzzle) })
 }
 
@@ -48,13 +49,19 @@ fn store(next: Draft) {
 fn forget_past() {
   @history.clear()
   @run = none
-  @message = ""
+  drop_answer()
   if @draft is none { close() }
+}
+
+fn drop_answer() {
+  check.stop()
+  @message = ""
 }
 
 pub fn open() { @door.set(true) }
 
 pub fn close() {
+  drop_answer()
   if @door.value { @door.set(false) }
 }
 
@@ -123,3 +130,16 @@ pub fn paint(spot: Spot) {
 }
 
 pub fn resize(width: Width, height: Height) { change(none, it => it.puzzle.resize(width, height)) }
+pub fn set_length(length: Length) { change(none, it => it.puzzle.set_length(length)) }
+pub fn turn_cell(index: Int) { change(none, it => it.puzzle.turn_cell(index)) }
+pub fn set_battery(bars: Bars) { change(none, it => it.puzzle.set_battery(bars)) }
+
+// Any change to the puzzle stops this, so its answer is always about the one that's on show.
+pub action check() {
+  restart if running
+
+  puzzle = @draft?.puzzle else return
+  @message = "Checking…"
+  verdict = await side_c.check(puzzle)
+  @message = verdict.words()
+}

@@ -1,4 +1,4 @@
-import test_tabs { BrowserTab, css, open_tab }
+import test_tabs { BrowserTab, becomes_true, css, open_tab, wait }
 import ./helpers { game_shown, is_drawn_at, key_in, open_track, pick }
 
 with test_tabs
@@ -164,4 +164,101 @@ test "the page says so while the draft can't be kept" {
   expect not tab.is_visible("Your draft isn't being saved.")
   tab.reload()
   expect room_shown(tab) == "##. ... ..."
+}
+
+pub fn cells_shown(tab: BrowserTab) -> List<Text> {
+  List.filled_by(
+    tab.count(css(".tape button")),
+    index => tab.name_of(cell(index)).cut(' ').1?.cut(' ').1 else "",
+  )
+}
+
+fn cell(index: Int) -> Text { css(".tape button:nth-child({index + 1})") }
+
+pub fn set_tape(tab: BrowserTab, steps: [Str]) {
+  tab.type("Cells", "{steps.size}")
+  for index, step in steps {
+    while tab.name_of(cell(index)) != "Cell {index + 1}: {step}" { tab.click(cell(index)) }
+  }
+}
+
+pub fn checked(tab: BrowserTab) -> Text {
+  tab.click("Check")
+  final_answer(tab)
+}
+
+pub fn final_answer(tab: BrowserTab) -> Text {
+  expect becomes_true(30s, () => tab.count(css(".answer"), showing: "Checking…") == 0)
+  answer(tab)
+}
+
+test "case 1: Check follows the exit, the battery and the tape" {
+  tab = open_studio(3, 3)
+  expect checked(tab) == "The room needs a robot."
+  paint_at(tab, "Robot", [(1, 1)])
+  set_tape(tab, ["blank"])
+  tab.type("Battery", "1")
+  expect checked(tab) == "The room needs an exit."
+  paint_at(tab, "Exit", [(3, 3)])
+  expect answer(tab) == "" and checked(tab) == "The battery is too small. It needs 2."
+  tab.type("Battery", "2")
+  expect answer(tab) == "" and checked(tab) == "Par 2."
+  set_tape(tab, ["down"])
+  expect answer(tab) == "" and checked(tab) == "Par 1."
+  set_tape(tab, ["right", "down"])
+  expect checked(tab) == "Par 0."
+  while cells_shown(tab) != ["down"] { tab.click("Undo") }
+  expect answer(tab) == "" and checked(tab) == "Par 1."
+}
+
+pub fn draw_case_7(tab: BrowserTab) {
+  new_track(tab, 10, 7)
+  paint_at(tab, "Robot", [(1, 1)])
+  paint_at(tab, "Crate", [(4, 3), (4, 4), (4, 5), (4, 6)])
+  paint_at(tab, "Exit", [(7, 10)])
+  paint_at(tab, "Wall", [(6, 10), (7, 9)])
+  tab.type("Cells", "6")
+  tab.type("Battery", "5")
+}
+
+test "case 7: the largest room reaches the limit, and can be changed during a check" {
+  set_time_limit(120s)
+  tab = open_tab("/")
+  draw_case_7(tab)
+  before = room_shown(tab)
+  paint_at(tab, "Crate", [(2, 2)])
+  expect room_shown(tab) == before
+  expect checked(tab) == "This room is too big to check."
+
+  tab.click("Floor")
+  tab.click("Check")
+  expect answer(tab) == "Checking…"
+  for (row, column) in [(6, 10), (7, 9)] { tab.press_in(square(row, column), "space") }
+  expect room_shown(tab) == before.replace("#", ".") and answer(tab) == ""
+  wait(30s)
+  expect answer(tab) == ""
+}
+
+test "a check is stopped by any change to the puzzle, in this tab or another" {
+  set_time_limit(120s)
+  tab = open_tab("/")
+  draw_case_7(tab)
+  other = open_tab("/")
+  other.click("Tracks")
+  other.click("Continue draft")
+  for way in 0..6 {
+    tab.click("Check")
+    expect answer(tab) == "Checking…"
+    match way {
+      0 => tab.click("Undo")
+      1 => tab.click("Redo")
+      2 => tab.type("Battery", "4")
+      3 => tab.type("Cells", "5")
+      4 => tab.click(cell(0))
+      else => other.click(cell(1))
+    }
+
+    wait(1s)
+    expect answer(tab) == ""
+  }
 }

@@ -49,7 +49,25 @@ h2 { margin: 0; padding: 0.2rem 0.5rem; border-radius: 6px; color: var(--ink); b
 .sizes label { gap: 0.15rem; color: var(--faded); font-size: 0.85rem }
 select { width: 100%; min-width: 0; color: var(--paper); background-color: var(--ink) }
 
+.tape { display: flex; align-items: center; gap: 0.5rem }
+.tape p { margin: 0; color: var(--faded); font-size: 0.85rem }
+.oxide { flex: 1; display: grid; grid-template-columns: repeat(6, 1fr); gap: 4px; padding: 4px; background: #6b3f26 }
+.cell { display: grid; place-items: center; height: 2.6rem; min-height: 0; padding: 0; border-radius: 6px; color: var(--ink); background: var(--paper) }
+.cell svg { width: 1.6rem; height: 1.6rem }
+.blank { color: #dcb294; background: #54301d }
+
 .tools { display: flex; align-items: center; gap: 0.4rem }
+.tools .key {
+  --face: var(--play);
+  flex: 1;
+  border: 0;
+  color: var(--ink);
+  background: var(--face);
+  box-shadow: 0 4px color-mix(in srgb, var(--face) 55%, black), inset 0 2px #ffffff50;
+  font-weight: 800;
+}
+.key:hover { filter: brightness(1.08) }
+.key:active { translate: 0 4px; box-shadow: none }
 
 /* On a small screen, the palette is one row, and only the paint in use is named. */
 @media (max-width: 56rem), (max-height: 36rem) {
@@ -74,6 +92,6 @@ select { width: 100%; min-width: 0; color: var(--paper); background-color: var(-
 }
 
 @media (max-height: 26rem), (max-width: 44rem) and (max-height: 44rem) {
-  .heading button, select, .tools button { height: 2rem; min-height: 0; padding-block: 0 }
+  .heading button, select, .cell, .tools button { height: 2rem; min-height: 0; padding-block: 0 }
   .answer { font-size: 0.8rem }
 }

@@ -1,7 +1,9 @@
 import icons { Icon }
+import ./arrow { Arrow }
 import ./easel { Easel }
+import ./grid { Direction }
 import ./picture { Picture }
-import ./puzzle { Height, Mark, Puzzle, Width, least_side, most_height, most_width }
+import ./puzzle { Mark, Puzzle, least_side, most_bars, most_cells, most_height, most_width }
 import ./studio { Draft }
 
 pub view Studio(draft: Draft) {
@@ -17,6 +19,7 @@ pub view Studio(draft: Draft) {
     <div class="desk">
       <Palette/>
       <Sizes puzzle={draft.puzzle}/>
+      <Cells cells={draft.puzzle.cells}/>
       <Tools/>
     </div>
   </main>
@@ -43,6 +46,8 @@ view Sizes(puzzle: Puzzle) {
   <div class="sizes">
     <Number label="Width" least={least_side} most={most_width} number={puzzle.width} on.pick={studio.resize(value, puzzle.height)}/>
     <Number label="Height" least={least_side} most={most_height} number={puzzle.height} on.pick={studio.resize(puzzle.width, value)}/>
+    <Number label="Cells" least={1} most={most_cells} number={puzzle.cells.size} on.pick={studio.set_length(value)}/>
+    <Number label="Battery" least={1} most={most_bars} number={puzzle.battery} on.pick={studio.set_battery(value)}/>
   </div>
 }
 
@@ -55,6 +60,24 @@ view Number(label: Str, least: Int, most: Int, number: Int, on.pick: Int) {
   </label>
 }
 
+view Cells(cells: [Direction?]) {
+  <div class="tape" role="group" aria-label="The tape. Press a cell to change its step.">
+    <p>"Tape"</p>
+    <div class="oxide">
+      for index, cell in cells key index {
+        <button
+          class="plain cell"
+          class.blank={cell is none}
+          aria-label="Cell {index + 1}: {cell?.name else "blank"}"
+          on.click={studio.turn_cell(index)}
+        >
+          <svg viewBox="-20 -20 40 40" aria-hidden="true"><Arrow step={cell}/></svg>
+        </button>
+      }
+    </div>
+  </div>
+}
+
 view Tools() {
   <div class="tools">
     <button class="ghost" disabled={not studio.can_undo} on.click={studio.undo()}>
@@ -63,5 +86,6 @@ view Tools() {
     <button class="ghost" disabled={not studio.can_redo} on.click={studio.redo()}>
       <Icon name={icons.redo_2}/>"Redo"
     </button>
+    <button class="key check" on.click={studio.check()}>"Check"</button>
   </div>
 }
