@@ -4,10 +4,13 @@ import storage
 import extra/undo
 import widgets/dialog
 import ./attempt { most_undos }
+import ./check { Solved }
 import ./grid { Spot }
-import ./link { code_for, read_code }
+import ./link { Title, code_for, most_characters, read_code }
+import ./player
 import ./puzzle { Bars, Height, Length, Mark, Puzzle, Width, bare_floor }
 import ./side_c
+import ./track { Track, id_for }
 
 // The title is whatever has been typed so far, and may not be one that can be saved.
 pub data Draft { title: Text, puzzle: Puzzle }
@@ -16,12 +19,12 @@ data StoredDraft { title: Text, code: Text }
 StoredDraft is Json
 
 // All the changes in a run are one step to undo. A stroke keeps the puzzle that it began on.
-type Run = stroke(Puzzle)
+type Run = stroke(Puzzle) | typing
 
 var history = undo.History<Draft>.new(max_steps: most_undos)
 var run: Run? = none
 pub var brush = Mark.wall
-pub var message = ""
+var reply = ""
 
 // The draft is saved at every change, so the masthead warns of a failure, as it does for moves.
 live slot =
@@ -30,6 +33,14 @@ live slot =
 live door = storage.slot("in_studio", false, area: :session, shows_notice: false)
 
 pub live draft = read_draft(@slot.value)
+pub live has_bad_title = @draft is some(shown) and Title.of(shown.title) is none
+
+pub live message = if @reply == "" and @has_bad_title {
+  "The title needs 1 to {most_characters} characters."
+} else {
+  @reply
+}
+
 pub live is_open = @door.value and @draft is not none
 pub live is_unkept = @slot.has_failed
 pub live can_undo = @history.can_undo()
@@ -55,7 +66,7 @@ fn forget_past() {
 
 fn drop_answer() {
   check.stop()
-  @message = ""
+  @reply = ""
 }
 
 pub fn open() { @door.set(true) }
@@ -66,6 +77,8 @@ pub fn close() {
 }
 
 pub fn new_draft() -> Draft { Draft { title: "Untitled", puzzle: bare_floor() } }
+
+pub fn remix_of(track: Track) -> Draft { Draft { title: track.title, puzzle: track.puzzle() } }
 
 // Returns false if the player would rather keep the draft that's there.
 pub fn begin(fresh: Draft) -> Bool {
@@ -125,21 +138,36 @@ pub fn paint(spot: Spot) {
   if painted.paint(spot, @brush) {
     change(:stroke(start), it => it.puzzle = painted)
   } else {
-    @message = "A room can have no more than four crates."
+    @reply = "A room can have no more than four crates."
   }
 }
 
 pub fn resize(width: Width, height: Height) { change(none, it => it.puzzle.resize(width, height)) }
+pub fn set_title(title: Str) { change(:typing, it => it.title = title) }
 pub fn set_length(length: Length) { change(none, it => it.puzzle.set_length(length)) }
 pub fn turn_cell(index: Int) { change(none, it => it.puzzle.turn_cell(index)) }
 pub fn set_battery(bars: Bars) { change(none, it => it.puzzle.set_battery(bars)) }
 
 // Any change to the puzzle stops this, so its answer is always about the one that's on show.
-pub action check() {
+pub action check(saves: Bool = false) {
   restart if running
 
   puzzle = @draft?.puzzle else return
-  @message = "Checking…"
+  @reply = "Checking…"
   verdict = await side_c.check(puzzle)
-  @message = verdict.words()
+  if saves and verdict is :solved(solved) { save(solved) } else { @reply = verdict.words() }
+}
+
+// The title may have been typed during the check, so it's read only now.
+fn save(solved: Solved) {
+  @reply = ""
+  title = Title.of(@draft?.title else return) else return
+  if not side_c.keep(solved, title) {
+    @reply = side_c.cannot_keep
+    return
+  }
+
+  player.open_track(id_for(solved.puzzle))
+  @slot.set(none)
+  forget_past()
 }

@@ -10,6 +10,7 @@ main {
 .heading { grid-area: heading; display: flex; align-items: center; gap: 0.75rem }
 .heading button { flex: none; margin-left: auto }
 h2 { margin: 0; padding: 0.2rem 0.5rem; border-radius: 6px; color: var(--ink); background: var(--paper); font: 800 1rem var(--font-sans) }
+input { flex: 1; min-width: 0; color: var(--paper); background: var(--ink); font: italic 700 1.4rem var(--font-label) }
 
 .answer {
   position: relative; /* This keeps it above the shadow of the room. */
@@ -66,6 +67,7 @@ select { width: 100%; min-width: 0; color: var(--paper); background-color: var(-
   box-shadow: 0 4px color-mix(in srgb, var(--face) 55%, black), inset 0 2px #ffffff50;
   font-weight: 800;
 }
+.tools .save { --face: var(--record) }
 .key:hover { filter: brightness(1.08) }
 .key:active { translate: 0 4px; box-shadow: none }
 
@@ -74,6 +76,7 @@ select { width: 100%; min-width: 0; color: var(--paper); background-color: var(-
   main { grid-template-columns: minmax(0, 1fr) clamp(17.5rem, 45vw, 22rem); gap: 0.35rem 0.75rem }
   .heading { gap: 0.35rem }
   h2 { padding: 0.15rem 0.35rem; font-size: 0.75rem }
+  input { padding-inline: 0.4rem; font-size: 1rem }
   .answer { min-height: 2.1rem; font-size: 0.85rem }
   .desk { gap: 0.5rem; padding: 0.4rem 0.3rem 0.6rem; border-radius: 12px }
   .palette { grid-template-columns: repeat(9, 1fr); gap: 0.15rem 0 }
@@ -92,6 +95,6 @@ select { width: 100%; min-width: 0; color: var(--paper); background-color: var(-
 }
 
 @media (max-height: 26rem), (max-width: 44rem) and (max-height: 44rem) {
-  .heading button, select, .cell, .tools button { height: 2rem; min-height: 0; padding-block: 0 }
+  .heading button, input, select, .cell, .tools button { height: 2rem; min-height: 0; padding-block: 0 }
   .answer { font-size: 0.8rem }
 }

@@ -10,6 +10,16 @@ pub view Studio(draft: Draft) {
   <main>
     <div class="heading">
       <h2>"Studio"</h2>
+      <input
+        aria-label="Title"
+        aria-invalid={if studio.has_bad_title { "true" } else { "false" }}
+        placeholder="Title"
+        dir="auto"
+        autocomplete="off"
+        value={draft.title}
+        on.input={studio.set_title(value)}
+        on.blur={studio.end_run()}
+      />
       <button class="ghost" aria-label="Leave the studio" on.click={studio.close()}>
         <Icon name={icons.x}/><span class="wide-only">"Leave"</span>
       </button>
@@ -44,10 +54,34 @@ view Palette() {
 
 view Sizes(puzzle: Puzzle) {
   <div class="sizes">
-    <Number label="Width" least={least_side} most={most_width} number={puzzle.width} on.pick={studio.resize(value, puzzle.height)}/>
-    <Number label="Height" least={least_side} most={most_height} number={puzzle.height} on.pick={studio.resize(puzzle.width, value)}/>
-    <Number label="Cells" least={1} most={most_cells} number={puzzle.cells.size} on.pick={studio.set_length(value)}/>
-    <Number label="Battery" least={1} most={most_bars} number={puzzle.battery} on.pick={studio.set_battery(value)}/>
+    <Number
+      label="Width"
+      least={least_side}
+      most={most_width}
+      number={puzzle.width}
+      on.pick={studio.resize(value, puzzle.height)}
+    />
+    <Number
+      label="Height"
+      least={least_side}
+      most={most_height}
+      number={puzzle.height}
+      on.pick={studio.resize(puzzle.width, value)}
+    />
+    <Number
+      label="Cells"
+      least={1}
+      most={most_cells}
+      number={puzzle.cells.size}
+      on.pick={studio.set_length(value)}
+    />
+    <Number
+      label="Battery"
+      least={1}
+      most={most_bars}
+      number={puzzle.battery}
+      on.pick={studio.set_battery(value)}
+    />
   </div>
 }
 
@@ -87,5 +121,6 @@ view Tools() {
       <Icon name={icons.redo_2}/>"Redo"
     </button>
     <button class="key check" on.click={studio.check()}>"Check"</button>
+    <button class="key save" on.click={studio.check(saves: true)}>"Save"</button>
   </div>
 }

@@ -80,6 +80,13 @@ view Entry(index: Int, track: Track, on.pick) {
   <div class="listing">
     <PlayButton index={index} track={track} on.pick={on.pick()}/>
     <div class="actions">
+      <button
+        class="ghost"
+        aria-label="Remix {@code}"
+        on.click={if await studio.begin(studio.remix_of(track)) { await on.pick() }}
+      >
+        "Remix"
+      </button>
       if track.is_on_side_c() {
         <button class="ghost" aria-label="Share {@code}" on.click={@is_sharing = true}>"Share"</button>
         <button class="ghost" aria-label="Delete {@code}" on.click={await ask_to_delete(track, @code)}>
