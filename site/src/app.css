@@ -35,6 +35,9 @@ main {
 
 hgroup { grid-area: title; display: flex; flex-flow: row wrap; align-items: center; gap: 0.25rem 1rem }
 h2 { margin: 0; font: italic 700 2rem/1.2 var(--font-label) }
+.homemade { display: flex; align-items: center; gap: 0.2em }
+.homemade .code { flex: none }
+.homemade bdi { display: -webkit-box; -webkit-box-orient: vertical; -webkit-line-clamp: 3; overflow: hidden; padding-inline: 0.1em }
 .par { display: flex; align-items: center; gap: 0.4rem; margin: 0 0 0 auto; color: var(--rewind) }
 .note { width: 100%; margin: 0; color: var(--faded); font-size: 1.05rem }
 .code {
@@ -81,6 +84,7 @@ h2 { margin: 0; font: italic 700 2rem/1.2 var(--font-label) }
   .page { gap: 0; padding: 0.2rem 0.75rem }
   header button { min-width: 2.25rem; height: 2rem; min-height: 0 }
   h2 { font-size: 1rem }
+  .homemade { font-size: 0.9rem }
   .code { padding: 0.15rem 0.3rem; font-size: 0.7rem; vertical-align: 0.15em }
   .par { gap: 0.2rem; font-size: 0.7rem }
   .note { font-size: 0.75rem; line-height: 1.2 }

@@ -42,7 +42,11 @@ fn show_game() {
 view Page() {
   <div class="page dark" on.keydown={commands.press(event)}>
     <Masthead/>
-    if studio.is_open and studio.draft is some(draft) { <Studio draft={draft}/> } else { <Playing key={player.track_id}/> }
+    if studio.is_open and studio.draft is some(draft) {
+      <Studio draft={draft}/>
+    } else {
+      <Playing key={player.track_id}/>
+    }
     if @shows_tracks { <TrackList on.close={@shows_tracks = false}/> }
     if @shows_help { <Help on.close={@shows_help = false}/> }
     <dialog.ConfirmDialog/>
@@ -94,7 +98,9 @@ view Masthead() {
 
 view Title() {
   <hgroup>
-    <h2><span class="code">{album.code(player.track_index)}</span>" "<bdi>{player.track.title}</bdi></h2>
+    <h2 class.homemade={player.track.is_on_side_c()}>
+      <span class="code">{album.code(player.track_index)}</span>" "<bdi>{player.track.title}</bdi>
+    </h2>
     <p class="par">
       <Disc medal={:gold} size={20}/>
       "Gold: {player.track.par.with_noun("fresh step", "fresh steps")}"

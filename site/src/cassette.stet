@@ -69,7 +69,12 @@ pub view Cassette() {
     on.pointercancel={release(event)}
   >
     <g transform="translate(240 340)"><Ribbon tape={@tape} wound={@wound}/></g>
-    <Shell title={player.track.title} code={album.code(player.track_index)} degrees={@degrees}/>
+    <Shell
+      title={player.track.title}
+      code={album.code(player.track_index)}
+      is_homemade={player.track.is_on_side_c()}
+      degrees={@degrees}
+    />
     <g transform="translate({hub_x} {hub_y})"><Pencil degrees={resting_degrees + @degrees}/></g>
   </svg>
 }

@@ -40,7 +40,12 @@ const studio_keys: List<Command<StudioOrder>> = [
   Command { id: :redo, label: "Redo", keys: "y" },
   Command { id: :undo, label: "Undo", keys: "mod+z" },
   Command { id: :redo, label: "Redo", keys: "mod+shift+z" },
-] + Mark.all.map(mark => Command { id: StudioOrder.pick(mark), label: mark.label, keys: "{Int(mark) + 1}" })
+]
+  + Mark.all.map(mark => Command {
+    id: StudioOrder.pick(mark),
+    label: mark.label,
+    keys: "{Int(mark) + 1}",
+  })
 
 var listener = shortcuts.Listener()
 var last_press_ms = 0.0

@@ -11,7 +11,10 @@ type Stroke { pointer: Int, last: Spot }
 pub view Easel(puzzle: Puzzle) {
   var stroke: Stroke? = none
   var last_focused = Spot { x: 0, y: 0 }
-  live cursor = Spot { x: min(@last_focused.x, puzzle.width - 1), y: min(@last_focused.y, puzzle.height - 1) }
+  live cursor = Spot {
+    x: min(@last_focused.x, puzzle.width - 1),
+    y: min(@last_focused.y, puzzle.height - 1),
+  }
 
   fn begin_stroke(event: PointerEvent) {
     if @stroke is not none or event.button != 0 { return }
@@ -83,7 +86,10 @@ pub view Easel(puzzle: Puzzle) {
 }
 
 fn square_under(event: PointerEvent, puzzle: Puzzle) -> Spot {
-  Spot { x: part_at(event.x / event.width, puzzle.width), y: part_at(event.y / event.height, puzzle.height) }
+  Spot {
+    x: part_at(event.x / event.width, puzzle.width),
+    y: part_at(event.y / event.height, puzzle.height),
+  }
 }
 
 fn part_at(fraction: F64, parts: Int) -> Int {

@@ -17,6 +17,7 @@ pub view Help(on.close) {
         </p>
         <shortcuts.Sheet commands={commands.main_keys}/>
         <p>"W, A, S and D take steps too, and so does a swipe on the room."</p>
+        <StudioRules/>
       </section>
     </div>
   </dialog.Dialog>
@@ -46,5 +47,15 @@ view RoomRules() {
   <p>"Reach the exit. Par is the fewest fresh steps that will do it, and earns a gold record."</p>
   <p>
     "Pushed crates stay pushed, and fill any hole that they drop into. Cracked floor gives way when the robot leaves it. A gate is open while every plate has a crate on it."
+  </p>
+}
+
+view StudioRules() {
+  <h3 class="later">"Side C"</h3>
+  <p>
+    "In Tracks, New track and Remix open the studio. Paint a room, and press a cell of the tape to change its step. Check finds the par, and Save adds the track to side C, where Share gives you a link to send."
+  </p>
+  <p>
+    "With the focus on the room, the arrows move and Space paints. 1 to 9 pick what to paint, and Z and Y undo and redo."
   </p>
 }

@@ -1,5 +1,6 @@
-import test_tabs { BoundingBox, becomes_true, css, open_tab }
+import test_tabs { BoundingBox, BrowserTab, becomes_true, css, open_blank_tab, open_tab }
 import ./helpers { is_drawn_at, key_in, news, open_track }
+import ./studio { final_answer, room_shown, square }
 
 with test_tabs
 
@@ -64,4 +65,41 @@ test "on the smallest screens, the room, a long hint, the tape and every button 
 
 fn is_across(box: BoundingBox, left: F64, width: F64) -> Bool {
   left <= box.x and box.x + box.width <= left + width
+}
+
+test "case 8: on the smallest screens, a finger can remix, paint, check, save and share" {
+  set_time_limit(120s)
+  (width, height) = each((320, 568), (568, 320))
+  tab = open_blank_tab()
+  tab.add_touch_screen()
+  tab.visit("/")
+  tab.resize(width, height)
+  tab.tap("Tracks")
+  expect not tab.overflows_horizontally(css("html, dialog"))
+  tab.tap("Remix B9")
+  expect is_all_in_sight(tab, ".board, .answer, input, select, button", width, height)
+
+  // The bottom wall becomes holes, which makes no difference to the par.
+  tab.tap("Hole")
+  tab.tap(square(7, 10))
+  tab.finger_down(square(7, 1), 5.0, 5.0)
+  tab.finger_move(square(7, 5), 5.0, 5.0)
+  tab.finger_up()
+  expect room_shown(tab).ends_with(" #####....# OOOOO####O")
+  tab.tap("Check")
+  expect final_answer(tab) == "Par 2."
+  tab.tap("Save")
+  expect final_answer(tab) == "" and tab.texts(css("h2")) == ["C1 Hidden Track"]
+  expect is_all_in_sight(tab, ".page, .room, .news, .cassette, button", width, height)
+
+  tab.tap("Tracks")
+  tab.tap("Share C1")
+  expect tab.copied() == tab.value("Link") and not tab.overflows_horizontally(css("html, dialog"))
+}
+
+fn is_all_in_sight(tab: BrowserTab, selector: Str, width: Int, height: Int) -> Bool {
+  not tab.overflows_horizontally(css("html"))
+    and tab.bounding_boxes(css(selector)).all(
+      box => is_across(box, 0.0, F64(width)) and 0.0 <= box.y and box.y + box.height <= F64(height)
+    )
 }

@@ -6,8 +6,8 @@
 .paper { fill: var(--paper) }
 .ruled { stroke: #c9b992; stroke-width: 1.5 }
 .code-box { fill: var(--ink) }
-.track-code { fill: var(--paper); font-size: 19px; font-weight: 800; text-anchor: middle }
-.title { fill: #28439b; font: italic 29px var(--font-label); rotate: -1deg }
+.track-code { fill: var(--paper); font-weight: 800; text-anchor: middle }
+.title { fill: #28439b; font-family: var(--font-label); font-style: italic; rotate: -1deg; clip-path: url(#title-line); white-space: pre }
 .small-print { fill: #6a5f48; font-size: 10px; font-weight: 700; letter-spacing: 1px; text-anchor: end }
 .stripe-record { fill: var(--record) }
 .stripe-rewind { fill: var(--rewind) }

@@ -5,12 +5,13 @@ main {
     "easel desk" minmax(0, 1fr)
     "answer desk" auto / minmax(0, 1fr) clamp(20rem, 35vw, 27rem);
   gap: 1rem 3rem;
+  min-width: 0;
 }
 
 .heading { grid-area: heading; display: flex; align-items: center; gap: 0.75rem }
 .heading button { flex: none; margin-left: auto }
 h2 { margin: 0; padding: 0.2rem 0.5rem; border-radius: 6px; color: var(--ink); background: var(--paper); font: 800 1rem var(--font-sans) }
-input { flex: 1; min-width: 0; color: var(--paper); background: var(--ink); font: italic 700 1.4rem var(--font-label) }
+input { flex: 1; width: 0; color: var(--paper); background: var(--ink); font: italic 700 1.4rem var(--font-label) }
 
 .answer {
   position: relative; /* This keeps it above the shadow of the room. */
@@ -41,8 +42,8 @@ input { flex: 1; min-width: 0; color: var(--paper); background: var(--ink); font
 .palette { display: grid; grid-template-columns: repeat(3, 1fr); gap: 0.25rem }
 .palette p { display: none; grid-column: 1 / -1; margin: 0; color: var(--faded) }
 .palette b { color: var(--paper) }
-.swatch { display: flex; align-items: center; gap: 0.4rem; min-width: 0; padding: 0.3rem; font-size: 0.85rem; line-height: 1.1; text-align: left }
-.swatch i { flex: none; width: 2.25rem; aspect-ratio: 1; overflow: hidden; border-radius: 5px }
+.swatch { display: flex; align-items: center; justify-content: start; gap: 0.4rem; min-width: 0; padding: 0.3rem; border-radius: 8px; font-size: 0.85rem; line-height: 1.1; text-align: left }
+.swatch i { flex: none; width: 2.25rem; aspect-ratio: 1; overflow: hidden; border-radius: 5px; font-style: normal }
 .swatch:hover { background: #ffffff14 }
 .swatch[aria-pressed="true"] { color: var(--ink); background: var(--rewind) }
 

@@ -15,7 +15,13 @@ pub view Square(room: Room, spot: Spot) {
 }
 
 // The defaults are for the studio, where nothing has moved and there may be no robot.
-pub view Ground(plan: Plan, spot: Spot, collapsed: [Spot] = [], has_crate: Bool = false, is_solid: Bool = true) {
+pub view Ground(
+  plan: Plan,
+  spot: Spot,
+  collapsed: [Spot] = [],
+  has_crate: Bool = false,
+  is_solid: Bool = true,
+) {
   live tile = plan.tile(spot)
 
   <g transform="translate({spot.x * tile_size} {spot.y * tile_size})" data-spot="{spot.x},{spot.y}">

@@ -7,10 +7,18 @@ import ./sketch { read_room, read_tape }
 pub const side_c_prefix = "side-c/"
 
 // Par is the fewest fresh steps that can get the robot out.
-pub data Track { title: Text, note: Text, tape: Text, par: Size, battery: Size, room: Text, side_c_id: Text? = none }
-  where par <= battery
+pub data Track {
+  title: Text,
+  note: Text,
+  tape: Text,
+  par: Size,
+  battery: Size,
+  room: Text,
+  side_c_id: Text? = none,
+} where par <= battery
 
-// What a track's record and half-played room are kept under. On side C, titles can change or repeat.
+// What a track's record and half-played room are kept under. On side C, titles can change or
+// repeat.
 pub fn Track.id(self) -> Text { @side_c_id else @title }
 
 pub fn Track.is_on_side_c(self) -> Bool { @side_c_id is not none }

@@ -33,7 +33,7 @@ view Side(name: Str, from: Int, to: Int, on.pick) {
   <section>
     <h3>{name}</h3>
     for index in from..to {
-      <Entry index={index} track={album.tracks[index]} on.pick={on.pick()}/>
+      <Entry code={album.code(index)} track={album.tracks[index]} on.pick={on.pick()}/>
     }
   </section>
 }
@@ -49,47 +49,62 @@ view SideC(on.pick) {
       }
     </p>
     <div class="row">
-      <button class="primary" on.click={if await studio.begin(studio.new_draft()) { await on.pick() }}>
+      <button
+        class="primary"
+        on.click={if await studio.begin(studio.new_draft()) { await on.pick() }}
+      >
         "New track"
       </button>
       if studio.draft is not none {
-        <button on.click={
-          studio.open()
-          on.pick()
-        }>"Continue draft"</button>
+        <button
+          on.click={
+            studio.open()
+            on.pick()
+          }
+        >
+          "Continue draft"
+        </button>
       }
     </div>
     for place, track in side_c.tracks key track.id() {
-      <Entry index={album.side_c_start + place} track={track} on.pick={on.pick()}/>
+      <Entry code={album.code(album.side_c_start + place)} track={track} on.pick={on.pick()}/>
     }
   </section>
 }
 
-fn ask_to_delete(track: Track, code: Str) {
+action ask_to_delete(track: Track, code: Str) {
+  skip if running
+
   id = track.id()
   detail = "“{track.title}” will be removed, with its record and its half-played room."
-  if await dialog.confirm("Delete {code}?", detail: detail, accept: "Delete", is_destructive: true) {
+  if await dialog.confirm(
+    "Delete {code}?",
+    detail: detail,
+    accept: "Delete",
+    is_destructive: true,
+  ) {
     side_c.delete(id)
   }
 }
 
-view Entry(index: Int, track: Track, on.pick) {
+view Entry(code: Str, track: Track, on.pick) {
   var is_sharing = false
-  live code = album.code(index)
 
   <div class="listing">
-    <PlayButton index={index} track={track} on.pick={on.pick()}/>
+    <PlayButton code={code} track={track} on.pick={on.pick()}/>
     <div class="actions">
       <button
         class="ghost"
-        aria-label="Remix {@code}"
+        aria-label="Remix {code}"
         on.click={if await studio.begin(studio.remix_of(track)) { await on.pick() }}
       >
         "Remix"
       </button>
       if track.is_on_side_c() {
-        <button class="ghost" aria-label="Share {@code}" on.click={@is_sharing = true}>"Share"</button>
-        <button class="ghost" aria-label="Delete {@code}" on.click={await ask_to_delete(track, @code)}>
+        <button class="ghost" aria-label="Share {code}" on.click={@is_sharing = true}>
+          "Share"
+        </button>
+        <button class="ghost" aria-label="Delete {code}" on.click={ask_to_delete(track, code)}>
           "Delete"
         </button>
       }
@@ -98,8 +113,8 @@ view Entry(index: Int, track: Track, on.pick) {
   </div>
 }
 
-view PlayButton(index: Int, track: Track, on.pick) {
-  live is_current = index == player.track_index
+view PlayButton(code: Str, track: Track, on.pick) {
+  live is_current = track.id() == player.track_id
 
   <button
     class="plain entry"
@@ -111,7 +126,7 @@ view PlayButton(index: Int, track: Track, on.pick) {
       on.pick()
     }
   >
-    <b>{album.code(index)}</b>
+    <b>{code}</b>
     <span class="name"><bdi>{track.title}</bdi></span>
     <small>
       if saved.results.best.get(track.id()) is some(best) { "best {best} · " }

@@ -1,5 +1,5 @@
 #!/usr/bin/env node
-// Measures every track on screens from 568 by 320 and 320 by 568 up, at its most crowded. That's
+// Measures every track, and the studio, on screens from 568 by 320 and 320 by 568 up, at its most crowded. That's
 // far more sizes than a page test could get through.
 import assert from "node:assert/strict";
 import { setTimeout as sleep } from "node:timers/promises";
@@ -24,7 +24,8 @@ function faults() {
   const { scrollWidth, scrollHeight } = document.documentElement;
   if (scrollWidth > innerWidth || scrollHeight > innerHeight) found.push("the page scrolls");
 
-  const parts = all(".slab, .news, .cassette, .unsaved strong, hgroup, .bank p, button:not(.award *)");
+  const controls = "input, select, button:not(.award *, .board *)";
+  const parts = all(`.slab, .board, .news, .answer, .cassette, .unsaved strong, hgroup, .bank p, ${controls}`);
   for (const part of [...parts, ...all(".award, .award button")]) {
     const { left, top, right, bottom } = box(part);
     if (left < 0 || top < 0 || right > innerWidth || bottom > innerHeight) found.push(`${name(part)} is cut off`);
@@ -42,7 +43,10 @@ function faults() {
   }
 
   // Shrinking something to nothing doesn't count as fitting it in.
-  for (const [selector, least] of [[".floor", 18], [".cell rect", 15], ["button:not(.link)", 28]]) {
+  const leastSizes = all(".board").length > 0
+    ? [[".board button", 24], [controls, 28]]
+    : [[".floor", 18], [".cell rect", 15], ["button:not(.link)", 28]];
+  for (const [selector, least] of leastSizes) {
     const { width, height } = all(selector).map(box).sort((a, b) => a.width * a.height - b.width * b.height)[0];
     if (Math.min(width, height) < least) found.push(`${selector} is ${Math.round(width)} by ${Math.round(height)}`);
   }
@@ -102,6 +106,23 @@ for (const key of "dqd" + "q".repeat(15) + "eeed" + "e".repeat(9) + "q".repeat(8
 await tab.expectText(".award h3", "Silver record");
 await sleep(1000);
 await measure("The award", everyScreen);
+
+// This is the most crowded that side C can be: the largest room, tape, battery and title.
+const widestTitle = "巻".repeat(24);
+await tab.click("Tracks");
+await tab.click("Remix B9");
+await tab.enter("[aria-label=Title]", widestTitle);
+await tab.enter(".sizes label:last-child select", "5");
+await tab.run(`document.querySelector(".answer").append("This browser can't keep the track. Its storage may be full.")`);
+for (const pointer of ["mouse", "finger"]) {
+  await tab.send("Emulation.setTouchEmulationEnabled", { enabled: pointer === "finger" });
+  await measure(`The studio with a ${pointer}`, everyScreen);
+}
+
+await tab.run(`document.querySelector(".save").click()`);
+await tab.expectText("h2", `C1 ${widestTitle}`);
+await tab.run(`document.querySelector(".news").append(${JSON.stringify(longestHint)})`);
+await measure("Side C", everyScreen);
 
 assert.equal(wrong.length, 0, wrong.join("\n"));
 process.exit(0);

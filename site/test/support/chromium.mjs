@@ -75,6 +75,13 @@ export async function open() {
   const click = (label) => run(`document.querySelector("[aria-label='${label}']").click()`);
   const label = (selector) => run(`document.querySelector("${selector}").ariaLabel`);
 
+  // Sets a text field or a select.
+  const enter = (selector, value) => run(`{
+    const field = document.querySelector("${selector}");
+    field.value = ${JSON.stringify(value)};
+    for (const type of ["input", "change"]) field.dispatchEvent(new Event(type, { bubbles: true }));
+  }`);
+
   async function pickTrack(title) {
     await click("Tracks");
     await run(`[...document.querySelectorAll(".name")].find((name) => name.textContent === "${title}").click()`);
@@ -83,5 +90,5 @@ export async function open() {
 
   await send("Page.navigate", { url: `http://127.0.0.1:${server.address().port}/` });
   await expectText("h2", "A1 Press Play");
-  return { send, run, expectText, press, click, label, pickTrack };
+  return { send, run, expectText, press, click, label, enter, pickTrack };
 }
