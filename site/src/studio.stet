@@ -113,6 +113,11 @@ fn change(part_of: Run?, make_change: fn(edit Draft)) {
 
 pub fn end_run() { @run = none }
 
+// A stroke has already begun by the time that it takes the focus from the title.
+pub fn end_typing() {
+  if @run == :typing { end_run() }
+}
+
 pub fn undo() {
   var earlier = copy @draft else return
   if @history.undo(edit earlier) { store(earlier) }

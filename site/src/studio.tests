@@ -262,3 +262,12 @@ test "a check is stopped by any change to the puzzle, in this tab or another" {
     expect answer(tab) == ""
   }
 }
+
+test "a drag that takes the focus from the title is still one step" {
+  set_time_limit(120s)
+  tab = open_studio(3, 3)
+  tab.type("Title", "Typed")
+  drag(tab, [(1, 1), (1, 3)])
+  tab.click("Undo")
+  expect room_shown(tab) == "... ... ..." and tab.value("Title") == "Typed"
+}

@@ -18,7 +18,7 @@ pub view Studio(draft: Draft) {
         autocomplete="off"
         value={draft.title}
         on.input={studio.set_title(value)}
-        on.blur={studio.end_run()}
+        on.blur={studio.end_typing()}
       />
       <button class="ghost" aria-label="Leave the studio" on.click={studio.close()}>
         <Icon name={icons.x}/><span class="wide-only">"Leave"</span>
