@@ -1,8 +1,9 @@
 // Finds a puzzle's par, or why it has none. Like a hint, it goes a slice at a time.
 import ./attempt { Attempt }
+import ./coverage { needs_at_least }
 import ./game { Game, Move, after_all }
 import ./puzzle { Puzzle, most_bars }
-import ./solver { Search }
+import ./solver { Route, Search }
 import ./track { track_for }
 
 // This counts positions and not time, so every device gives the same answer.
@@ -10,15 +11,28 @@ pub const most_positions = 100_000
 
 // Only a check can make one of these, and side C takes nothing else.
 pub type Solved { pub readonly puzzle: Puzzle, pub readonly par: Size }
-  claim @par <= @puzzle.battery and can_escape(start_of(@puzzle), @par)
+  claim if start_of(@puzzle) returns start { is_par(start, @par) }
 
-spec fn can_escape(start: Game, fresh_steps: Int) -> Bool {
-  any moves: List<Move> {
+// The track that's made from it can be escaped at its par, and no cheaper, whatever its title.
+pub proof fn par_is_true(solved: Solved, title: Str) {
+  claim if track_for(solved.puzzle, title, solved.par) returns track
+      and track.start() returns start {
+    is_par(start, track.par)
+  }
+}
+
+// The robot can get out in this many fresh steps, and in no fewer.
+spec fn is_par(start: Game, fresh_steps: Int) -> Bool {
+  opaque
+
+  needs_at_least(start, fresh_steps) and any moves: List<Move> {
     after_all(start, moves) is some(end)
       and end.room.status() == :escaped
       and end.spent == fresh_steps
   }
 }
+
+spec fn has_no_way_out(start: Game) -> Bool { needs_at_least(start, start.battery + 1) }
 
 pub type Verdict = no_robot | no_exit | solved(Solved) | needs(bars: Int) | no_way_out | too_big
 
@@ -37,8 +51,15 @@ pub fn Verdict.words(self) -> Text {
 type Stage = beginning | as_drawn(Search) | fully_charged(Search)
 
 pub type Check { puzzle: Puzzle, limit: Int, stage: Stage = :beginning }
-  claim if @stage is :as_drawn(search) {
-    search.attempt.game == start_of(@puzzle) and not search.attempt.can_undo()
+  claim if @stage is :as_drawn(search) | :fully_charged(search) {
+    search.is_thorough() and search.attempt.game.spent == 0
+  }
+  claim if start_of(@puzzle) returns start {
+    match @stage {
+      :beginning => true
+      :as_drawn(search) => search.attempt.game == start
+      :fully_charged(search) => search.attempt.game == charged(start) and has_no_way_out(start)
+    }
   }
 
 pub fn Check.new(take puzzle: Puzzle, limit: Int = most_positions) -> Check {
@@ -50,41 +71,51 @@ pub fn Check.new(take puzzle: Puzzle, limit: Int = most_positions) -> Check {
 // This is none while there's more to search.
 pub fn Check.advance(edit self, effort: Int) -> Verdict? {
   claim @puzzle == old @puzzle
+  claim (result == :no_robot) == not @puzzle.squares.has(:robot)
+  claim (result == :no_exit) == (@puzzle.squares.has(:robot) and not @puzzle.squares.has(:exit))
   claim if result is some(:solved(solved)) { solved.puzzle == @puzzle }
+  claim if result is some(:needs(bars)) and start_of(@puzzle) returns start {
+    has_no_way_out(start) and is_par(charged(start), bars)
+  }
+
+  claim if result == :no_way_out and start_of(@puzzle) returns start {
+    has_no_way_out(charged(start))
+  }
 
   if not @puzzle.squares.has(:robot) { return :no_robot }
   if not @puzzle.squares.has(:exit) { return :no_exit }
-  finding = match edit @stage {
-    :beginning => {
-      @stage = :as_drawn(search_of(@puzzle, @limit))
-      return none
+
+  // A search that has given its answer can't go on, so it's put back only if it hasn't.
+  var stage = replace(edit @stage, :beginning)
+  match edit stage {
+    :beginning => stage = :as_drawn(Search(Attempt(start_of(@puzzle)), limit: @limit))
+    :as_drawn(search) => match search.advance(effort) {
+      :found(route) => return :solved(Solved { puzzle: @puzzle, par: fresh_steps_in(route) })
+      :no_way_out if @puzzle.battery == most_bars => return :no_way_out
+      :no_way_out =>
+        stage = :fully_charged(Search(Attempt(charged(search.attempt.game)), limit: @limit))
+      :at_limit => return :too_big
+      :still_looking => {}
     }
-    :as_drawn(search) | :fully_charged(search) => search.advance(effort)
+    :fully_charged(search) => match search.advance(effort) {
+      :found(route) => return :needs(fresh_steps_in(route))
+      :no_way_out => return :no_way_out
+      :at_limit => return :too_big
+      :still_looking => {}
+    }
   }
 
-  match finding {
-    :found(route) => {
-      steps = route.moves.count(move => move is :fresh(_))
-      if @stage is :as_drawn(_) {
-        :solved(Solved { puzzle: @puzzle, par: steps })
-      } else {
-        :needs(steps)
-      }
-    }
-    :no_way_out if @stage is :as_drawn(_) and @puzzle.battery < most_bars => {
-      var charged = copy @puzzle
-      charged.set_battery(most_bars)
-      @stage = :fully_charged(search_of(charged, @limit))
-      none
-    }
-    :no_way_out => :no_way_out
-    :at_limit => :too_big
-    :still_looking => none
-  }
+  @stage = stage
+  none
 }
 
-fn start_of(puzzle: Puzzle) -> Game { track_for(puzzle, "", 0).start() }
+fn fresh_steps_in(route: Route) -> Size { route.moves.count(move => move is :fresh(_)) }
 
-fn search_of(puzzle: Puzzle, limit: Int) -> Search {
-  Search(Attempt(start_of(puzzle)), limit: limit)
+fn charged(start: Game) -> Game { Game(copy start.room, copy start.tape, most_bars) }
+
+// A track's title and par make no difference to how it starts.
+fn start_of(puzzle: Puzzle) -> Game {
+  claim result == Game(result.room, result.tape, puzzle.battery)
+
+  track_for(puzzle, "", 0).start()
 }

@@ -90,8 +90,16 @@ pub fn Game.after(self, move: Move) -> Game? {
 
 // This is none if any of the moves isn't allowed.
 pub spec fn after_all(game: Game, moves: [Move]) -> Game? {
+  claim if result is some(end) {
+    is_same_track(game, end) and end.spent == game.spent + moves.count(move => move is :fresh(_))
+  }
+
   last = moves.last() else return game
   (try after_all(game, moves[..moves.size - 1])).after(last)
+}
+
+pub spec fn is_same_track(a: Game, b: Game) -> Bool {
+  a.room.plan == b.room.plan and a.battery == b.battery
 }
 
 // What a move would report.

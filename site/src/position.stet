@@ -15,6 +15,8 @@ pub type Position {
 }
 
 pub fn position_of(game: Game) -> Position {
+  claim result.fits(game)
+
   room = game.room
   tape = game.tape
   Position {
@@ -22,6 +24,22 @@ pub fn position_of(game: Game) -> Position {
     crates: room.crates,
     collapsed: room.collapsed.sorted_by(spot => (spot.x, spot.y)),
     cells: tape.cells[tape.head..] + tape.cells[..tape.head],
+  }
+}
+
+// The solver may remember this game by this position.
+pub spec fn Position.fits(self, game: Game) -> Bool {
+  opaque
+
+  @robot == game.room.robot
+    and @crates == game.room.crates
+    and @cells == from_head(game.tape)
+    and every spot: Spot { @collapsed.has(spot) == game.room.collapsed.has(spot) }
+}
+
+pub proof fn one_position_fits_alike_games(position: Position, a: Game, b: Game) {
+  claim if position.fits(a) {
+    are_alike(a, b) == (position.fits(b) and a.room.plan == b.room.plan)
   }
 }
 
@@ -57,11 +75,11 @@ spec fn rooms_are_alike(a: Room, b: Room) -> Bool {
 
 spec fn from_head(tape: Tape) -> [Direction?] { tape.cells[tape.head..] + tape.cells[..tape.head] }
 
-spec fn are_alike(a: Game, b: Game) -> Bool {
+pub spec fn are_alike(a: Game, b: Game) -> Bool {
   rooms_are_alike(a.room, b.room) and from_head(a.tape) == from_head(b.tape)
 }
 
-proof fn alike_games_move_alike(a: Game, b: Game, move: Move) {
+pub proof fn alike_games_move_alike(a: Game, b: Game, move: Move) {
   require are_alike(a, b)
   claim if a.after(move) is some(next_a) and b.after(move) is some(next_b) {
     are_alike(next_a, next_b)

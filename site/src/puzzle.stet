@@ -86,15 +86,24 @@ pub fn Puzzle.resize(edit self, width: Width, height: Height) {
 
   var squares = List<Mark>()
   for y in 0..height {
-    for x in 0..width {
-      spot = Spot { x, y }
-      squares.push(if @has_square(spot) { @mark(spot) } else { :floor })
+    invariant squares.size == y * width
+    invariant has_no_more(squares, @squares[..min(y, @height) * @width])
+
+    if y < @height {
+      squares.extend(@squares[y * @width..y * @width + min(width, @width)])
     }
+
+    squares.grow_by((y + 1) * width - squares.size, :floor)
   }
 
   @squares = squares
   @width = width
   @height = height
+}
+
+spec fn has_no_more(squares: [Mark], source: [Mark]) -> Bool {
+  squares.count(mark => mark == :robot) <= source.count(mark => mark == :robot)
+    and squares.count(mark => mark == :crate) <= source.count(mark => mark == :crate)
 }
 
 pub fn Puzzle.set_length(edit self, length: Length) {

@@ -1,8 +1,12 @@
 // Finds the way out that takes the fewest fresh steps, and then the fewest moves. The search goes a
 // slice at a time, so that a page can keep drawing while it runs.
 import ./attempt { Attempt, after_undos }
-import ./game { Game, Move, after_all }
-import ./position { Position, position_of }
+import ./coverage {
+  better_games_move_better, following_misses_nothing, is_as_good, is_move_led_to, is_seen,
+  is_one_step_on, misses_nothing, needs_at_least, way_out_costs_a_lead,
+}
+import ./game { Game, Move, after_all, is_same_track }
+import ./position { Position, one_position_fits_alike_games, position_of }
 
 const all_moves: List<Move> = [
   :play, :rewind, :fresh(:up), :fresh(:right), :fresh(:down), :fresh(:left),
@@ -19,7 +23,7 @@ pub type Finding = found(Route) | no_way_out | at_limit | still_looking
 // A move, and the index of the one before it. Leads share the beginnings of their trails.
 type Link { move: Move, previous: Int? }
 
-type Lead { game: Game, length: Int = 0, last_link: Int? = none }
+pub type Lead { pub readonly game: Game, length: Int = 0, last_link: Int? = none }
 
 fn is_cheaper(a: Lead, b: Lead) -> Bool { (a.game.spent, a.length) < (b.game.spent, b.length) }
 
@@ -40,6 +44,7 @@ pub type Search {
   claim every index, link in @links { is_below(link.previous, index) }
   // Each lead is the game that its trail really leads to.
   claim every lead in @leads.items() { is_reached(@attempt.game, @links, lead) }
+  claim is_heap(@leads.items(), is_cheaper)
 
 spec fn is_below(link: Int?, limit: Int) -> Bool {
   if link is some(index) { 0 <= index < limit } else { true }
@@ -56,6 +61,13 @@ spec fn trail(links: [Link], last_link: Int?) -> [Move] {
   trail(links[..index], links[index].previous) + [links[index].move]
 }
 
+// This is how a check searches: with nothing to undo, and for any way out that the battery allows.
+pub spec fn Search.is_thorough(self) -> Bool {
+  not @attempt.can_undo()
+    and @budget >= @attempt.game.battery
+    and misses_nothing(@attempt.game, @leads.items(), @least_spent)
+}
+
 // A way out counts only if its fresh steps, with those already spent, are within the budget. The
 // limit is on how many positions the search may look at.
 pub fn Search.new(
@@ -65,6 +77,7 @@ pub fn Search.new(
 ) -> Search {
   claim result.attempt == attempt and result.budget == budget and result.undos == 0
   claim result.limit == limit
+  claim if not attempt.can_undo() and budget >= attempt.game.battery { result.is_thorough() }
 
   var search = Search { attempt, budget, limit }
   search.start_here()
@@ -92,14 +105,41 @@ pub fn Search.advance(edit self, effort: Int) -> Finding {
   claim result != :no_way_out or not @attempt.can_undo()
   claim result != :at_limit or @limit is not none
 
+  // A thorough search finds the cheapest way out, and says that there's none only if that's so.
+  spec start = old @attempt.game
+  claim if old @is_thorough() {
+    @attempt == old @attempt and match result {
+      :found(route) =>
+        needs_at_least(start, start.spent + route.moves.count(move => move is :fresh(_)))
+      :no_way_out => needs_at_least(start, start.battery + 1)
+      :at_limit => true
+      :still_looking => @is_thorough()
+    }
+  }
+
   for _ in 0..effort {
+    invariant if old @is_thorough() { @is_thorough() and @attempt == old @attempt }
     invariant @undos >= old @undos and @attempt == after_undos(old @attempt, @undos - old @undos)
 
+    spec earlier = self
     if @leads.pop(is_cheaper) is some(lead) {
+      proof cheapest_lead_is_a_bound(earlier, lead)
+
       // Dropping a lead any sooner would change the heap, and so which of two equal routes wins.
       if lead.game.spent > @budget { continue }
       if lead.game.room.status() == :escaped { return :found(@route_to(lead)) }
       @follow(lead)
+      proof if old @is_thorough() {
+        following_misses_nothing(
+          start,
+          lead.game,
+          earlier.leads.items(),
+          earlier.least_spent,
+          @leads.items(),
+          @least_spent,
+        )
+      }
+
       if @limit is some(most) and @least_spent.size > most {
         // A way out that ties with this lead still counts, or the heap's order would decide. So a
         // search from further along a route never reaches a limit that the first one didn't.
@@ -108,6 +148,10 @@ pub fn Search.advance(edit self, effort: Int) -> Finding {
         return :found(@route_to(tie))
       }
     } else {
+      proof if old @is_thorough() {
+        way_out_costs_a_lead(start, earlier.leads.items(), earlier.least_spent, start.battery + 1)
+      }
+
       if not @attempt.can_undo() { return :no_way_out }
 
       // All that has been seen is a dead end, so the search from one move earlier skips it.
@@ -120,15 +164,53 @@ pub fn Search.advance(edit self, effort: Int) -> Finding {
   :still_looking
 }
 
+proof fn cheapest_lead_is_a_bound(search: Search, lead: Lead) {
+  require every other in search.leads.items() { not is_cheaper(other, lead) }
+  claim if search.is_thorough() { needs_at_least(search.attempt.game, lead.game.spent) }
+
+  if search.is_thorough() {
+    way_out_costs_a_lead(
+      search.attempt.game,
+      search.leads.items(),
+      search.least_spent,
+      lead.game.spent,
+    )
+  }
+}
+
 fn Search.follow(edit self, lead: Lead) {
   proved require is_reached(@attempt.game, @links, lead)
+  claim every other in old @leads.items() { @leads.items().has(other) }
+  claim every game: Game {
+    if is_same_track(lead.game, game) {
+      is_seen(@least_spent, game)
+        == (is_seen(old @least_spent, game) or is_as_good(lead.game, game))
+    }
+  }
+
+  claim is_seen(old @least_spent, lead.game)
+    or every move: Move { is_move_led_to(@leads.items(), lead.game, move) }
+
+  prove every game: Game {
+    if is_same_track(lead.game, game) {
+      is_as_good(lead.game, game)
+        == (position_of(lead.game).fits(game) and lead.game.spent <= game.spent)
+    }
+  } by {
+    one_position_fits_alike_games(position_of(lead.game), lead.game, game)
+  }
 
   edit least = @least_spent.get_or_insert(position_of(lead.game), Int.max_value())
   if least <= lead.game.spent { return }
   least = lead.game.spent
 
-  for move in all_moves {
-    game = lead.game.after(move) else continue
+  for done, move in all_moves {
+    invariant every other in old @leads.items() { @leads.items().has(other) }
+    invariant every tried in all_moves[..done] { is_move_led_to(@leads.items(), lead.game, tried) }
+
+    outcome = lead.game.after(move)
+    proof better_games_move_better(lead.game, move, outcome)
+    game = outcome else continue
     if game.room.status() == :fallen { continue }
     @leads.push(Lead { game, length: lead.length + 1, last_link: @links.size }, is_cheaper)
     @links.push(Link { move, previous: lead.last_link })
