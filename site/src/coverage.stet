@@ -4,7 +4,7 @@
 // The start is accounted for, and so is each move from a game that's been seen. So any way out has
 // to leave the seen games through a lead, and costs at least as much as the cheapest lead has.
 import ./game { Game, Move, after_all, is_same_track }
-import ./position { Position, alike_games_move_alike, are_alike, one_position_fits_alike_games }
+import ./position { Position, alike_games_move_alike, are_alike }
 import ./solver { Lead }
 
 pub spec fn needs_at_least(start: Game, fresh_steps: Int) -> Bool {
@@ -139,6 +139,7 @@ pub proof fn following_misses_nothing(
     and is_one_step_on(lead, leads, seen, later_leads, later_seen)
   claim misses_nothing(start, later_leads, later_seen)
 
+  // What was accounted for still is, so the games that were seen before have still been followed.
   prove every game: Game {
     if is_same_track(start, game) and is_accounted_for(leads, seen, game) {
       is_accounted_for(later_leads, later_seen, game)
@@ -151,6 +152,8 @@ pub proof fn following_misses_nothing(
     }
   }
 
+  // If the lead was skipped, no game is newly seen. If it wasn't, those that are have been
+  // followed.
   prove every game: Game {
     if is_as_good(lead, game) and is_seen(seen, lead) { is_seen(seen, game) }
   } by {
@@ -166,12 +169,6 @@ pub proof fn following_misses_nothing(
 
 proof fn seen_stands_for_worse(seen: Map<Position, Int>, lead: Game, game: Game) {
   claim if is_as_good(lead, game) and is_seen(seen, lead) { is_seen(seen, game) }
-
-  prove every position: Position {
-    if position.fits(lead) and are_alike(lead, game) { position.fits(game) }
-  } by {
-    one_position_fits_alike_games(position, lead, game)
-  }
 }
 
 pub proof fn better_games_move_better(better: Game, move: Move, outcome: Game?) {

@@ -212,8 +212,16 @@ fn Search.follow(edit self, lead: Lead) {
     proof better_games_move_better(lead.game, move, outcome)
     game = outcome else continue
     if game.room.status() == :fallen { continue }
+    spec earlier_links = @links
     @leads.push(Lead { game, length: lead.length + 1, last_link: @links.size }, is_cheaper)
     @links.push(Link { move, previous: lead.last_link })
+
+    // The new link lengthens this trail, and leaves the others as they were.
+    prove every link: Int? {
+      if is_below(link, earlier_links.size) { trail(@links, link) == trail(earlier_links, link) }
+    }
+
+    prove trail(@links, earlier_links.size) == trail(earlier_links, lead.last_link) + [move]
   }
 }
 
