@@ -2,8 +2,8 @@
 // slice at a time, so that a page can keep drawing while it runs.
 import ./attempt { Attempt, after_undos }
 import ./coverage {
-  better_games_move_better, following_misses_nothing, is_as_good, is_move_led_to, is_seen,
-  is_one_step_on, misses_nothing, needs_at_least, way_out_costs_a_lead,
+  better_games_move_better, following_misses_nothing, is_as_good, is_led_to, is_move_led_to,
+  is_seen, is_one_step_on, misses_nothing, needs_at_least, way_out_costs_a_lead,
 }
 import ./game { Game, Move, after_all, is_same_track }
 import ./position { Position, one_position_fits_alike_games, position_of }
@@ -213,8 +213,15 @@ fn Search.follow(edit self, lead: Lead) {
     game = outcome else continue
     if game.room.status() == :fallen { continue }
     spec earlier_links = @links
+    spec earlier_leads = @leads.items()
     @leads.push(Lead { game, length: lead.length + 1, last_link: @links.size }, is_cheaper)
     @links.push(Link { move, previous: lead.last_link })
+
+    prove every other: Game {
+      if is_led_to(earlier_leads, other) or is_as_good(game, other) {
+        is_led_to(@leads.items(), other)
+      }
+    }
 
     // The new link lengthens this trail, and leaves the others as they were.
     prove every link: Int? {
