@@ -41,7 +41,7 @@ dialog.inlay {
     var(--paper);
 }
 
-dialog.confirm { overflow-wrap: anywhere }
+dialog.confirm { color: var(--paper); background: var(--panel); overflow-wrap: anywhere }
 dialog.share { width: min(32rem, 100vw - 1.5rem) }
 
 .inlay header { display: flex; flex-wrap: nowrap; align-items: baseline; gap: 1rem }

@@ -2,6 +2,7 @@ import test_tabs { BrowserTab, css, open_tab, wait }
 import ./album
 import ./helpers { final_news, key_in, news, open_track, pick, undos_left }
 import ./inbox { follow, link_to }
+import ./puzzle { Mark }
 import ./side_c { corridor, delete_track, side_c_shown }
 import ./studio {
   answer, cells_shown, checked, final_answer, open_studio, paint_at, room_shown, set_tape, square,
@@ -168,4 +169,34 @@ test "clicking and typing at random never breaks the studio" {
   tab = remixing_the_first_of_two()
   tab.run_random_steps(60)
   expect tab.count(css(".room, .board")) == 1
+}
+
+test "Tab reaches every control in the studio, and stops only once in the room" {
+  set_time_limit(120s)
+  tab = remixing_the_first_of_two()
+  tab.click("Floor")
+  tab.press_in(square(1, 2), "space")
+  tab.focus("Title")
+  stops: List<Text> = ["Leave the studio", "Row 1, column 2: floor"]
+  for label in stops
+      + Mark.all.map(mark => "{mark.label}")
+      + ["Width", "Height", "Cells", "Battery", "Cell 1: right", "Check", "Save"] {
+    tab.press("tab")
+    expect tab.is_focused(label)
+  }
+
+  // The keys go back to the game, which is still half played.
+  tab.press("enter")
+  expect final_answer(tab) == "" and undos_left(tab) == 1
+  tab.press("z")
+  expect tab.is_disabled("Undo")
+}
+
+test "a draft that's been damaged in storage is passed over" {
+  tab = remixing_the_first_of_two()
+  tab.store(:local, "draft", each("[", `{"title":"A","code":"AAAA"}`))
+  tab.reload()
+  expect tab.texts(css("h2")) == ["C1 One"]
+  remix(tab, "C2")
+  expect tab.value("Title") == "Two"
 }
