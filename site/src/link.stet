@@ -6,9 +6,16 @@ import ./puzzle { Puzzle, puzzle_of }
 
 pub const most_characters = 24
 
+// No script or emoji needs 32 code points for a character. Thousands of accents would hang the
+// page.
+const most_code_points = most_characters * 32
+
 // A field for one line of text can't hold a line break, so only a forged link could have one.
 pub type Title = Text
-  where 1 <= unicode.grapheme_count(it) <= most_characters and not it.has('\n') and not it.has('\r')
+  where it.char_count() <= most_code_points
+    and 1 <= unicode.grapheme_count(it) <= most_characters
+    and not it.has('\n')
+    and not it.has('\r')
 
 pub data Shared { title: Title, puzzle: Puzzle }
 

@@ -41,3 +41,8 @@ test "a title's characters are counted as a reader would count them" {
   character = each("W", "я", "巻", "e\u{301}", "कि", "🇺🇦", "👩‍👩‍👧‍👦")
   expect Title.of(character.repeat(24)) is not none and Title.of(character.repeat(25)) is none
 }
+
+// Chromium takes over a minute to draw this, and would do so at every visit.
+test "one letter under a heap of accents isn't a title" {
+  expect forged("e" + "\u{301}".repeat(100_000), [3, 3, 1, 1], "R@E.......") is none
+}
