@@ -1,12 +1,13 @@
 // One visit to a room, with the player's own undo. That's kept apart from the tape: it saves the
-// whole game before each move, and puts all of it back.
+// whole game before each fresh step or wind, and puts all of it back.
 import extra/undo
-import ./game { Game, Move, Stride }
+import ./game { Game, Move, Stride, Winding }
 
 // This is days of winding, so nobody runs out of undo.
 pub const most_undos = 1_000_000
 
-pub type Action = make(Move) | undo | redo | restart
+// A wind's first cell is made like any other move, and each later one is wound on.
+pub type Action = make(Move) | wind_on(Winding) | undo | redo | restart
 
 pub type Attempt { pub readonly game: Game, start: Game, history: undo.History<Game> }
   claim @history.max_steps == most_undos
@@ -38,6 +39,21 @@ pub fn Attempt.perform(edit self, move: Move) -> Stride? {
 
   @history.record(@game)
   @game.perform(move)
+}
+
+// Adds a cell to the wind that's under way.
+pub fn Attempt.wind_on(edit self, way: Winding) -> Stride? {
+  require @allows(:wind_on(way))
+
+  // Holding makes no difference to what a move does.
+  claim (old @game).after(way.move) == @game and (old @game).stride_for(way.move) == result
+  claim @start == old @start
+  claim is_wound_on(old self, self)
+
+  edge = copy @game
+  stride = @game.perform(way.move)
+  if @game.room.status() == :fallen { @history.record(edge) }
+  stride
 }
 
 pub fn Attempt.undo(edit self) {
@@ -78,9 +94,13 @@ pub fn Attempt.allows(self, action: Action) -> Bool {
   claim if action == :redo { result == (after_redo(self) != self) }
   claim if action == :restart { result == (@game != @start) }
   claim if action is :make(move) { result == @game.allows(move) }
+  claim if action is :wind_on(way) {
+    result == (@game.allows(way.move) and @can_undo() and not @can_redo())
+  }
 
   match action {
     :make(move) => @game.allows(move)
+    :wind_on(way) => @game.allows(way.move) and @can_undo() and not @can_redo()
     :undo => @can_undo()
     :redo => @can_redo()
     :restart => not @is_at_start()
@@ -91,16 +111,20 @@ pub fn Attempt.act(edit self, action: Action) -> Stride? {
   require @allows(action)
   claim match action {
     :make(move) => (old @game).after(move) == @game and (old @game).stride_for(move) == result
+    :wind_on(way) =>
+      (old @game).after(way.move) == @game and (old @game).stride_for(way.move) == result
     :undo => self == after_undo(old self)
     :redo => self == after_redo(old self)
     :restart => @game == old @start
   }
 
   claim @start == old @start
-  claim action is :undo | :redo or is_one_step_on(old self, self)
+  claim if action is :make(_) | :restart { is_one_step_on(old self, self) }
+  claim if action is :wind_on(_) { is_wound_on(old self, self) }
 
   match action {
     :make(move) => return @perform(move)
+    :wind_on(way) => return @wind_on(way)
     :undo => @undo()
     :redo => @redo()
     :restart => @restart()
@@ -114,6 +138,12 @@ spec fn is_one_step_on(earlier: Attempt, later: Attempt) -> Bool {
     and after_undo(later).game == earlier.game
     and keeps_earlier_undo(earlier, later)
     and not later.can_redo()
+}
+
+// A fall is undone by itself. Any other cell leaves the history just as it was.
+spec fn is_wound_on(earlier: Attempt, later: Attempt) -> Bool {
+  if later.game.room.status() == :fallen { return is_one_step_on(earlier, later) }
+  later.history == earlier.history
 }
 
 // A second undo goes where the first one used to.

@@ -48,6 +48,8 @@ table letter_for(action: Action) -> u8 {
   :make(:fresh(:left))  => 'L'
   :make(:play)          => '>'
   :make(:rewind)        => '<'
+  :wind_on(:play)       => ')'
+  :wind_on(:rewind)     => '('
   :undo                 => 'z'
   :redo                 => 'y'
   :restart              => 'r'
@@ -60,6 +62,8 @@ table action_for(letter: u8) -> Action? {
   'L'  => :make(:fresh(:left))
   '>'  => :make(:play)
   '<'  => :make(:rewind)
+  ')'  => :wind_on(:play)
+  '('  => :wind_on(:rewind)
   'z'  => :undo
   'y'  => :redo
   'r'  => :restart

@@ -15,7 +15,15 @@ test "the letters that people have saved keep their meanings" {
   ]
 }
 
+test "a wind's later cells have letters of their own, and so are undone with its first" {
+  expect resume(corridor(), ">)<(").actions
+    == [:make(:play), :wind_on(:play), :make(:rewind), :wind_on(:rewind)]
+  expect not resume(corridor(), ">))z").attempt.can_undo()
+  expect resume(corridor(), ">>>z").attempt.game.counter == 2
+}
+
 test "what's unknown, or no longer allowed, is passed over" {
   expect resume(corridor(), "zyr?UéUUU>").journal() == "UUU>"
   expect resume(corridor(), "LL<z").journal() == "LLz"
+  expect resume(corridor(), ")>>z(").journal() == ">>z"
 }
