@@ -9,7 +9,13 @@ pub const most_undos = 1_000_000
 // A wind's first cell is made like any other move, and each later one is wound on.
 pub type Action = make(Move) | wind_on(Winding) | undo | redo | restart
 
-pub type Attempt { pub readonly game: Game, start: Game, history: undo.History<Game> }
+pub type Attempt {
+  pub readonly game: Game,
+  // The undos that lead back to the beginning. A hint counts by these.
+  pub readonly depth: Int = 0,
+  start: Game,
+  history: undo.History<Game>,
+}
   claim @history.max_steps == most_undos
 
 pub fn Attempt.new(take start: Game) -> Attempt {
@@ -37,7 +43,7 @@ pub fn Attempt.perform(edit self, move: Move) -> Stride? {
   // A redo can't jump to a line of play that the player has left.
   claim not @can_redo()
 
-  @history.record(@game)
+  @add_undo(copy @game)
   @game.perform(move)
 }
 
@@ -52,8 +58,13 @@ pub fn Attempt.wind_on(edit self, way: Winding) -> Stride? {
 
   edge = copy @game
   stride = @game.perform(way.move)
-  if @game.room.status() == :fallen { @history.record(edge) }
+  if @game.room.status() == :fallen { @add_undo(edge) }
   stride
+}
+
+fn Attempt.add_undo(edit self, take earlier: Game) {
+  @history.record(earlier)
+  @depth += 1
 }
 
 pub fn Attempt.undo(edit self) {
@@ -66,7 +77,7 @@ pub fn Attempt.undo(edit self) {
     self == old self
   }
 
-  @history.undo(edit @game)
+  if @history.undo(edit @game) { @depth -= 1 }
 }
 
 pub fn Attempt.redo(edit self) {
@@ -75,7 +86,7 @@ pub fn Attempt.redo(edit self) {
   // Undo's claim says what a redo brings back.
   claim if old @can_redo() { @can_undo() } else { self == old self }
 
-  @history.redo(edit @game)
+  if @history.redo(edit @game) { @depth += 1 }
 }
 
 // A restart can be undone too, so a slip of the finger loses nothing.
@@ -84,7 +95,7 @@ pub fn Attempt.restart(edit self) {
   claim if old @game == @start { self == old self } else { is_one_step_on(old self, self) }
 
   if @is_at_start() { return }
-  @history.record(@game)
+  @add_undo(copy @game)
   @game = @start
 }
 

@@ -103,5 +103,6 @@ test "any mix of moves, winds, undos, redos and restarts matches a plain list" (
     if action == :redo and at + 1 < games.size { at += 1 }
     expect attempt.game == games[at] and attempt.is_at_start() == (games[at] == games[0])
     expect attempt.can_undo() == (at > 0) and attempt.can_redo() == (at + 1 < games.size)
+    expect attempt.depth == at
   }
 }

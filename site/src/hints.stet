@@ -1,6 +1,6 @@
 // Hints come from the solver, so they fit whatever the player has done so far.
 import ./check { most_positions }
-import ./cue { Cue, cues_for }
+import ./cue { Cue, advice_for, cues_for }
 import ./player
 import ./solver { leads_per_slice }
 import ./ways { Survey }
@@ -17,7 +17,7 @@ pub live advice: Text? = if work_out.running_for(player.beat) {
 } else if @gave_up_at == player.beat {
   "That's too much to work out. Undo or restart."
 } else {
-  @cues.first_where(it => it.game == player.current)?.words(@is_undoing)
+  advice_for(@cues, player.visit.attempt, @is_undoing)
 }
 
 pub fn ask() {
