@@ -40,7 +40,7 @@ fn show_game() {
 }
 
 view Page() {
-  <div class="page dark" on.keydown={commands.press(event)}>
+  <div class="page dark" on.keydown={commands.press(event)} on.keyup={commands.release(event)}>
     <Masthead/>
     if studio.is_open and studio.draft is some(draft) {
       <Studio draft={draft}/>

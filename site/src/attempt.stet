@@ -9,6 +9,14 @@ pub const most_undos = 1_000_000
 // A wind's first cell is made like any other move, and each later one is wound on.
 pub type Action = make(Move) | wind_on(Winding) | undo | redo | restart
 
+pub fn Action.move(self) -> Move? {
+  match self {
+    :make(move) => move
+    :wind_on(way) => way.move
+    :undo | :redo | :restart => none
+  }
+}
+
 pub type Attempt {
   pub readonly game: Game,
   // The undos that lead back to the beginning. A hint counts by these.

@@ -1,23 +1,24 @@
 // Everything that the keyboard can do.
 import widgets/shortcuts { Command }
-import ./game { Move }
+import ./game { Winding }
+import ./grid { Direction }
 import ./hints
-import ./player
+import ./player { Hold }
 import ./puzzle { Mark }
 import ./studio
 
 // A held key repeats faster than the robot can be followed, so it's slowed to this.
 const repeat_ms = 150.0
 
-pub type Order = make(Move) | undo | redo | restart | hint
+pub type Order = step(Direction) | wind(Winding) | undo | redo | restart | hint
 
 pub const main_keys: List<Command<Order>> = [
-  Command { id: :make(:fresh(:up)), label: "Step up", keys: "up" },
-  Command { id: :make(:fresh(:down)), label: "Step down", keys: "down" },
-  Command { id: :make(:fresh(:left)), label: "Step left", keys: "left" },
-  Command { id: :make(:fresh(:right)), label: "Step right", keys: "right" },
-  Command { id: :make(:rewind), label: "Rewind", keys: "q" },
-  Command { id: :make(:play), label: "Play", keys: "e" },
+  Command { id: :step(:up), label: "Step up", keys: "up" },
+  Command { id: :step(:down), label: "Step down", keys: "down" },
+  Command { id: :step(:left), label: "Step left", keys: "left" },
+  Command { id: :step(:right), label: "Step right", keys: "right" },
+  Command { id: :wind(:rewind), label: "Rewind", keys: "q" },
+  Command { id: :wind(:play), label: "Play", keys: "e" },
   Command { id: :undo, label: "Undo", keys: "z" },
   Command { id: :redo, label: "Redo", keys: "y" },
   Command { id: :restart, label: "Restart", keys: "r" },
@@ -25,10 +26,10 @@ pub const main_keys: List<Command<Order>> = [
 ]
 
 const other_keys: List<Command<Order>> = [
-  Command { id: :make(:fresh(:up)), label: "Step up", keys: "w" },
-  Command { id: :make(:fresh(:down)), label: "Step down", keys: "s" },
-  Command { id: :make(:fresh(:left)), label: "Step left", keys: "a" },
-  Command { id: :make(:fresh(:right)), label: "Step right", keys: "d" },
+  Command { id: :step(:up), label: "Step up", keys: "w" },
+  Command { id: :step(:down), label: "Step down", keys: "s" },
+  Command { id: :step(:left), label: "Step left", keys: "a" },
+  Command { id: :step(:right), label: "Step right", keys: "d" },
   Command { id: :undo, label: "Undo", keys: "mod+z" },
   Command { id: :redo, label: "Redo", keys: "mod+shift+z" },
 ]
@@ -50,6 +51,9 @@ const studio_keys: List<Command<StudioOrder>> = [
 var listener = shortcuts.Listener()
 var last_press_ms = 0.0
 
+// The winding keys that are down, by their places on the keyboard.
+var holds = Map<Text, Hold>()
+
 pub fn press(event: KeyEvent) {
   as_latin = KeyEvent { ..event, key: key_meant(event.key, event.code) }
   if studio.is_open { return press_in_studio(as_latin) }
@@ -59,13 +63,23 @@ pub fn press(event: KeyEvent) {
   @last_press_ms = event.time_stamp
 
   match order {
-    :make(move) => player.perform(move)
+    :step(direction) => player.perform(:fresh(direction))
+    :wind(way) => wind_by_key(event, way)
     :undo => player.undo()
     :redo => player.redo()
     :restart => player.restart()
     :hint => hints.ask()
   }
 }
+
+// A press begins a hold even if the last release wasn't heard, as when it was in another window.
+fn wind_by_key(event: KeyEvent, way: Winding) {
+  if not event.repeat { release(event) }
+  hold = player.wind(@holds.get(event.code) else Hold {}, way)
+  @holds[event.code] = hold
+}
+
+pub fn release(event: KeyEvent) { _ = @holds.swap_remove(event.code) }
 
 fn press_in_studio(event: KeyEvent) {
   order = @listener.press(event, studio_keys) else return
@@ -85,4 +99,4 @@ fn key_meant(typed: Str, code: Str) -> Text {
 }
 
 // A fresh step doesn't repeat, or a heavy finger would drain the battery.
-fn may_repeat(order: Order) -> Bool { order is :make(:play) | :make(:rewind) | :undo | :redo }
+fn may_repeat(order: Order) -> Bool { order is :wind(_) | :undo | :redo }

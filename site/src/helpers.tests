@@ -1,5 +1,5 @@
 import random
-import test_tabs { BrowserTab, becomes_true, css, open_tab }
+import test_tabs { BrowserTab, becomes_true, css, open_tab, wait }
 
 // Presses a key for each move: U, R, D and L are fresh steps, > plays and < rewinds.
 pub fn key_in(tab: BrowserTab, moves: Str) {
@@ -83,4 +83,18 @@ pub fn undos_left(tab: BrowserTab) -> Int {
 
   for _ in 0..undos { tab.click("Redo") }
   undos
+}
+
+// Keeps a key down for this many more repeats, slowly enough for each to count.
+pub fn repeat_key(tab: BrowserTab, key: Str, times: Int) {
+  for _ in 0..times {
+    wait(200ms)
+    tab.key_repeat(key)
+  }
+}
+
+pub fn hold_key(tab: BrowserTab, key: Str, times: Int) {
+  tab.key_down(key)
+  repeat_key(tab, key, times - 1)
+  tab.key_up(key)
 }

@@ -1,6 +1,8 @@
 import test_tabs { BrowserTab, becomes_true, css, open_tab, wait }
 import ./album
-import ./helpers { game_shown, key_in, news, open_track, pick, random_presses }
+import ./helpers {
+  game_shown, hold_key, key_in, news, open_track, pick, random_presses, repeat_key,
+}
 import ./puzzle { drawn }
 import ./side_c { store_track }
 
@@ -210,4 +212,26 @@ test "a hint isn't carried over to a copy of its track" {
   expect hint(tab) == "Play 13 cells."
   pick(tab, "C1")
   expect news(tab) == "" and hint(tab) == "Play 13 cells."
+}
+
+test "a hint counts a wind as one move to undo, whether it came before the hint or after" {
+  tab = open_track("Found Sound")
+  key_in(tab, "D")
+  hold_key(tab, "e", 3)
+  expect hint(tab) == "Play 9 cells. That leads to silver. For gold, undo 2 moves."
+  hold_key(tab, "e", 4)
+  expect news(tab) == "Play 5 cells. That leads to silver. For gold, undo 3 moves."
+  expect after_undo(tab) == "For gold, undo 2 moves."
+  expect after_undo(tab) == "For gold, undo 1 move."
+  expect after_undo(tab) == "" and hint(tab) == "Play 13 cells."
+}
+
+test "a wind that goes on past a hint is still one move to undo" {
+  tab = open_track("Found Sound")
+  key_in(tab, "D")
+  tab.key_down("e")
+  expect hint(tab) == "Play 11 cells. That leads to silver. For gold, undo 2 moves."
+  repeat_key(tab, "e", 2)
+  expect news(tab) == "Play 9 cells. That leads to silver. For gold, undo 2 moves."
+  expect after_undo(tab) == "For gold, undo 1 move."
 }

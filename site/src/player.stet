@@ -1,7 +1,7 @@
 // The track that's being played, and all that the player can do to it.
 import ./album
 import ./attempt { Action }
-import ./game { Move, Stride }
+import ./game { Move, Stride, Winding }
 import ./saved
 import ./side_c
 import ./speaker
@@ -9,6 +9,9 @@ import ./tunes
 import ./visit { Visit, resume }
 
 pub data Report { move: Move, stride: Stride? }
+
+// One hold of a key, a button or the pencil, with the beat on which it last wound a cell.
+pub data Hold { beat: Int? = none }
 
 pub live playlist = album.tracks + side_c.tracks
 
@@ -53,10 +56,18 @@ pub fn undo() { act(:undo) }
 pub fn redo() { act(:redo) }
 pub fn restart() { act(:restart) }
 
+// A cell joins its hold's wind if it goes the same way, and nothing has happened since the last.
+// Returns the hold to pass with the next cell.
+pub fn wind(hold: Hold, way: Winding) -> Hold {
+  carries_on = hold.beat == @beat and @report?.move == way.move
+  act(if carries_on { :wind_on(way) } else { :make(way.move) })
+  Hold { beat: @beat }
+}
+
 fn act(action: Action) {
   if not @visit.attempt.allows(action) { return }
   stride = @visit.act(action)
-  if action is :make(move) {
+  if action.move() is some(move) {
     note_change(Report { move, stride })
     speaker.sound(tunes.notes_for(move, stride, @status))
   } else {
