@@ -1,10 +1,10 @@
 // The battery and the buttons under the cassette.
 import icons { Icon }
 import ./arrow { Arrow }
-import ./game { Move }
+import ./game { Winding }
 import ./grid { Direction }
 import ./hints
-import ./player
+import ./player { Hold }
 
 const hold_delay = 400ms
 const hold_interval = 200ms
@@ -20,10 +20,10 @@ pub view Deck() {
     <div class="bank" role="group" aria-label="Winding">
       <p><Icon name={icons.infinity}/>"Winding is free"</p>
       <div class="transport">
-        <WindButton move={:rewind} label="Rewind" shortcut="Q">
+        <WindButton way={:rewind} label="Rewind" shortcut="Q">
           <Icon name={icons.rewind}/>
         </WindButton>
-        <WindButton move={:play} label="Play" shortcut="E"><Icon name={icons.play}/></WindButton>
+        <WindButton way={:play} label="Play" shortcut="E"><Icon name={icons.play}/></WindButton>
       </div>
     </div>
   </div>
@@ -52,18 +52,19 @@ view StepButton(direction: Direction) {
 }
 
 // A click winds one cell, and holding the button down keeps winding.
-view WindButton(move: Move, label: Str, shortcut: Str, children: view()) {
+view WindButton(way: Winding, label: Str, shortcut: Str, children: view()) {
   var is_held = false
   var has_repeated = false
-  live is_allowed = player.current.allows(move)
+  live is_allowed = player.current.allows(way.move)
 
   task repeat {
     run while @is_held
 
+    var hold = Hold {}
     await sleep(hold_delay)
     while @is_allowed {
       @has_repeated = true
-      player.perform(move)
+      hold = player.wind(hold, way)
       await sleep(hold_interval)
     }
 
@@ -73,7 +74,7 @@ view WindButton(move: Move, label: Str, shortcut: Str, children: view()) {
 
   <button
     class="key wind"
-    class.back={move == :rewind}
+    class.back={way == :rewind}
     aria-label={label}
     disabled={not @is_allowed}
     on.pointerdown={
@@ -86,7 +87,7 @@ view WindButton(move: Move, label: Str, shortcut: Str, children: view()) {
     on.contextmenu={event.prevent_default()}
     on.click={
       is_from_keyboard = event.click_count == 0
-      if is_from_keyboard or not @has_repeated { player.perform(move) }
+      if is_from_keyboard or not @has_repeated { player.perform(way.move) }
     }
   >
     children()

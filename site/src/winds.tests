@@ -1,6 +1,8 @@
 // What one undo takes back, however the tape was wound. Rows and columns count from 1.
-import test_tabs { BrowserTab, css, role }
+import test_tabs { BrowserTab, css, role, wait }
+import ./album
 import ./helpers { game_shown, hold_key, key_in, news, open_track, pick, repeat_key, undos_left }
+import ./side_c { store_track }
 
 with test_tabs
 
@@ -94,4 +96,115 @@ test "a hold that began behind the instructions doesn't join the press before it
   tab.click("Close")
   repeat_key(tab, "e", 2)
   expect is_head_on(tab, 4) and undos_left(tab) == 2
+}
+
+// Presses a button with the mouse, and is still holding it after this many cells.
+fn begin_hold(tab: BrowserTab, button: Str, cells: Int) {
+  tab.hover(button)
+  tab.pointer_down()
+  wait(300ms + 200ms * cells)
+}
+
+fn hold(tab: BrowserTab, button: Str, cells: Int) {
+  begin_hold(tab, button, cells)
+  tab.pointer_up()
+}
+
+fn charge(tab: BrowserTab) -> Text { tab.texts(css(".charge")).join("") }
+
+test "a hold of Play and a hold of Rewind are an undo and a redo each (case 1)" {
+  tab = open_track("Found Sound")
+  hold(tab, "Play", 13)
+  hold(tab, "Rewind", 4)
+  expect robot(tab) == (4, 5)
+  tab.click("Undo")
+  expect robot(tab) == (4, 7) and place(tab, "crate") == (5, 7) and is_head_on(tab, 2)
+  tab.click("Undo")
+  expect robot(tab) == (6, 2) and place(tab, "crate") == (5, 4) and is_head_on(tab, 1)
+  expect tab.is_disabled("Undo")
+  for _ in 0..2 { tab.click("Redo") }
+  expect robot(tab) == (4, 5) and tab.is_disabled("Redo")
+}
+
+test "the first undo after a fall goes back to the edge (case 4)" {
+  tab = open_track("Press Play")
+  key_in(tab, "R")
+  hold(tab, "Play", 6)
+  expect robot(tab) == (5, 5) and news(tab).starts_with("Down the hole!")
+  tab.click("Undo")
+  expect robot(tab) == (5, 4) and is_head_on(tab, 1)
+  tab.click("Undo")
+  expect robot(tab) == (5, 3) and is_head_on(tab, 2) and charge(tab) == "2 steps left"
+  tab.click("Redo")
+  expect robot(tab) == (5, 4)
+  tab.click("Redo")
+  expect news(tab).starts_with("Down the hole!")
+}
+
+test "an escape is undone with its wind, and its record stays (case 5)" {
+  tab = open_track("Press Play")
+  key_in(tab, "RRU")
+  hold(tab, "Play", 8)
+  expect tab.texts(css(".award h3")) == ["Gold record!"]
+  tab.press("z")
+  expect robot(tab) == (4, 4) and is_head_on(tab, 1) and charge(tab) == "0 steps left"
+  tab.click("Tracks")
+  expect tab.texts(css(".summary")) == ["1 of 18 escaped, 1 gold"]
+}
+
+test "a fresh step splits a hold of Play in two (case 6)" {
+  tab = open_track("Found Sound")
+  start = game_shown(tab)
+  begin_hold(tab, "Play", 2)
+  tab.press("right")
+  wait(400ms)
+  tab.pointer_up()
+  expect robot(tab) == (6, 4)
+  tab.click("Undo")
+  expect robot(tab) == (5, 3) and charge(tab) == "0 steps left"
+  tab.click("Undo")
+  expect robot(tab) == (5, 2) and charge(tab) == "1 step left"
+  tab.click("Undo")
+  expect game_shown(tab).filter(shown => shown != "Redo") == start
+}
+
+test "winds outlast a change of track and a reload (case 7)" {
+  tab = open_track("Found Sound")
+  hold(tab, "Play", 13)
+  hold(tab, "Rewind", 4)
+  tab.click("Undo")
+  for code in ["A1", "B1"] { pick(tab, code) }
+  tab.reload()
+  expect robot(tab) == (4, 7)
+  tab.click("Redo")
+  expect robot(tab) == (4, 5)
+  for _ in 0..2 { tab.click("Undo") }
+  expect robot(tab) == (6, 2) and tab.is_disabled("Undo")
+}
+
+test "clicks and holds of one button are undone apart, on side C too" {
+  tab = open_track("Found Sound")
+  store_track(tab, album.tracks[album.side_b_start].puzzle(), "Copy", 0)
+  pick(tab, "C1")
+  tab.double_click("Play")
+  for _ in 0..2 { hold(tab, "Play", 2) }
+  tab.click("Play")
+  expect is_head_on(tab, 4) and undos_left(tab) == 5
+}
+
+test "E and the Play button don't share a wind, though both are held" {
+  tab = open_track("Found Sound")
+  begin_hold(tab, "Play", 2)
+  tab.key_down("e")
+  wait(400ms)
+  tab.key_repeat("e")
+  tab.pointer_up()
+  expect is_head_on(tab, 3) and undos_left(tab) == 4
+}
+
+test "Enter or Space on a button winds one cell, however long it's held" {
+  tab = open_track("Found Sound")
+  tab.focus("Play")
+  for key in ["enter", "enter", "space"] { hold_key(tab, key, 3) }
+  expect is_head_on(tab, 4) and undos_left(tab) == 3
 }
