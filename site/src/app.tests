@@ -48,6 +48,7 @@ test "the instructions open and close, and then the keys work again" {
   tab = open_tab("/")
   tab.click("How to play")
   expect tab.has_text(css("dialog .shortcuts"), "Rewind")
+  expect tab.has_text(css("dialog"), "One undo takes back a fresh step, or a whole wind")
   tab.press("escape")
   tab.press("d")
   expect tab.count(css("dialog")) == 0 and is_drawn_at(tab, ".robot", 2, 4)

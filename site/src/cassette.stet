@@ -1,7 +1,7 @@
 import ./album
 import ./crank { Crank, cells_per_turn }
 import ./pencil { Pencil }
-import ./player
+import ./player { Hold }
 import ./ribbon { Ribbon }
 import ./shell { Shell, hub_x, hub_y }
 import ./tape { Tape }
@@ -13,7 +13,7 @@ const resting_degrees = 140.0
 const glide_ms = 55.0
 
 // The pointer that holds the pencil. Any other finger is ignored until it lets go.
-type Grip { pointer: Int, crank: Crank = Crank {} }
+type Grip { pointer: Int, crank: Crank = Crank {}, hold: Hold = Hold {} }
 
 pub view Cassette() {
   var wound = F64(player.current.counter)
@@ -47,7 +47,7 @@ pub view Cassette() {
     scale = drawing_width / event.width
     cells = held.crank.turn_to(event.x * scale - hub_x, event.y * scale - hub_y)
     for _ in 0..cells.abs() {
-      player.perform(if cells > 0 { :play } else { :rewind })
+      held.hold = player.wind(held.hold, if cells > 0 { :play } else { :rewind })
     }
 
     @grip = if player.status == :playing { held } else { none }

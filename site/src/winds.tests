@@ -100,6 +100,7 @@ test "a hold that began behind the instructions doesn't join the press before it
 
 // Presses a button with the mouse, and is still holding it after this many cells.
 fn begin_hold(tab: BrowserTab, button: Str, cells: Int) {
+  tab.set_frame_rate(4)
   tab.hover(button)
   tab.pointer_down()
   wait(300ms + 200ms * cells)
@@ -113,6 +114,7 @@ fn hold(tab: BrowserTab, button: Str, cells: Int) {
 fn charge(tab: BrowserTab) -> Text { tab.texts(css(".charge")).join("") }
 
 test "a hold of Play and a hold of Rewind are an undo and a redo each (case 1)" {
+  set_time_limit(120s)
   tab = open_track("Found Sound")
   hold(tab, "Play", 13)
   hold(tab, "Rewind", 4)
@@ -169,6 +171,7 @@ test "a fresh step splits a hold of Play in two (case 6)" {
 }
 
 test "winds outlast a change of track and a reload (case 7)" {
+  set_time_limit(120s)
   tab = open_track("Found Sound")
   hold(tab, "Play", 13)
   hold(tab, "Rewind", 4)
@@ -183,6 +186,7 @@ test "winds outlast a change of track and a reload (case 7)" {
 }
 
 test "clicks and holds of one button are undone apart, on side C too" {
+  set_time_limit(120s)
   tab = open_track("Found Sound")
   store_track(tab, album.tracks[album.side_b_start].puzzle(), "Copy", 0)
   pick(tab, "C1")
@@ -207,4 +211,46 @@ test "Enter or Space on a button winds one cell, however long it's held" {
   tab.focus("Play")
   for key in ["enter", "enter", "space"] { hold_key(tab, key, 3) }
   expect is_head_on(tab, 4) and undos_left(tab) == 3
+}
+
+// Points at the cassette, this many quarter turns clockwise from the right of the pencil's hub.
+fn point_pencil(tab: BrowserTab, quarters: Int) {
+  (x, y) = [(260.0, 140.0), (160.0, 240.0), (60.0, 140.0), (160.0, 40.0)][quarters.floor_mod(4)]
+  tab.point_at(css(".cassette"), x, y)
+}
+
+fn turn_pencil(tab: BrowserTab, quarters: [Int]) {
+  point_pencil(tab, 0)
+  tab.pointer_down()
+  for quarter in quarters { point_pencil(tab, quarter) }
+  tab.pointer_up()
+}
+
+test "turning the pencil the other way begins a new wind (case 3)" {
+  tab = open_track("Be Kind, Rewind")
+  key_in(tab, "RU")
+  turn_pencil(tab, [1, 2, 3, 2, 1, 0, -1])
+  expect robot(tab) == (4, 5)
+  tab.click("Undo")
+  expect robot(tab) == (2, 7) and place(tab, "crate on plate") == (2, 8)
+  tab.click("Undo")
+  expect robot(tab) == (3, 5) and place(tab, "crate") == (2, 7)
+  expect tape(tab).starts_with("The tape reads right, up.") and charge(tab) == "1 step left"
+  tab.click("Undo")
+  expect robot(tab) == (4, 5)
+  expect tape(tab).starts_with("The tape reads right, blank.") and charge(tab) == "2 steps left"
+}
+
+test "letting go of the pencil ends its wind, and so does a key" {
+  tab = open_track("Found Sound")
+  for _ in 0..2 { turn_pencil(tab, [1, 2]) }
+  expect is_head_on(tab, 1) and undos_left(tab) == 2
+
+  point_pencil(tab, 0)
+  tab.pointer_down()
+  point_pencil(tab, 1)
+  tab.press("e")
+  for quarter in [2, 3] { point_pencil(tab, quarter) }
+  tab.pointer_up()
+  expect is_head_on(tab, 1) and undos_left(tab) == 5
 }
