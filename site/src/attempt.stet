@@ -22,15 +22,15 @@ pub type Attempt {
   // The undos that lead back to the beginning. A hint counts by these.
   pub readonly depth: Int = 0,
   start: Game,
-  history: undo.History<Game>,
+  history: undo.History<(Game, Int)>,  // Each game is kept with its depth.
 }
   claim @history.max_steps == most_undos
 
 pub fn Attempt.new(take start: Game) -> Attempt {
   claim result.game == start and result.start == start
-  claim not result.can_undo() and not result.can_redo()
+  claim not result.can_undo() and not result.can_redo() and result.depth == 0
 
-  Attempt { game: start, start, history: undo.History<Game>.new(max_steps: most_undos) }
+  Attempt { game: start, start, history: undo.History<(Game, Int)>.new(max_steps: most_undos) }
 }
 
 pub fn Attempt.can_undo(self) -> Bool { @history.can_undo() }
@@ -45,7 +45,7 @@ pub fn Attempt.perform(edit self, move: Move) -> Stride? {
   claim @start == old @start
 
   // An undo restores the room, the recording, the head and the battery.
-  claim @can_undo() and after_undo(self).game == old @game
+  claim @can_undo() and after_undo(self).game == old @game and @depth == old @depth + 1
   claim keeps_earlier_undo(old self, self)
 
   // A redo can't jump to a line of play that the player has left.
@@ -71,7 +71,7 @@ pub fn Attempt.wind_on(edit self, way: Winding) -> Stride? {
 }
 
 fn Attempt.add_undo(edit self, take earlier: Game) {
-  @history.record(earlier)
+  @history.record((earlier, @depth))
   @depth += 1
 }
 
@@ -85,7 +85,9 @@ pub fn Attempt.undo(edit self) {
     self == old self
   }
 
-  if @history.undo(edit @game) { @depth -= 1 }
+  var shown = (@game, @depth)
+  @history.undo(edit shown)
+  (@game, @depth) = shown
 }
 
 pub fn Attempt.redo(edit self) {
@@ -94,7 +96,9 @@ pub fn Attempt.redo(edit self) {
   // Undo's claim says what a redo brings back.
   claim if old @can_redo() { @can_undo() } else { self == old self }
 
-  if @history.redo(edit @game) { @depth += 1 }
+  var shown = (@game, @depth)
+  @history.redo(edit shown)
+  (@game, @depth) = shown
 }
 
 // A restart can be undone too, so a slip of the finger loses nothing.
@@ -157,12 +161,14 @@ spec fn is_one_step_on(earlier: Attempt, later: Attempt) -> Bool {
     and after_undo(later).game == earlier.game
     and keeps_earlier_undo(earlier, later)
     and not later.can_redo()
+    and later.depth == earlier.depth + 1
+    and after_undo(later).depth == earlier.depth
 }
 
 // A fall is undone by itself. Any other cell leaves the history just as it was.
 spec fn is_wound_on(earlier: Attempt, later: Attempt) -> Bool {
   if later.game.room.status() == :fallen { return is_one_step_on(earlier, later) }
-  later.history == earlier.history
+  later.history == earlier.history and later.depth == earlier.depth
 }
 
 // A second undo goes where the first one used to.
@@ -184,4 +190,79 @@ spec fn after_redo(attempt: Attempt) -> Attempt {
   var redone = attempt
   redone.redo()
   redone
+}
+
+// The attempt after one hold of this many cells, or none if any of them isn't allowed.
+spec fn after_hold(attempt: Attempt, way: Winding, cells: Int) -> Attempt? {
+  if cells <= 1 { return after_action(attempt, :make(way.move)) }
+  after_action(try after_hold(attempt, way, cells - 1), :wind_on(way))
+}
+
+fn after_action(attempt: Attempt, action: Action) -> Attempt? {
+  claim (result is not none) == attempt.allows(action)
+  claim if result is some(later) and action is :make(move) {
+    attempt.game.after(move) == later.game and is_one_step_on(attempt, later)
+  }
+
+  claim if result is some(later) and action is :wind_on(way) {
+    attempt.game.after(way.move) == later.game and is_wound_on(attempt, later)
+  }
+
+  if not attempt.allows(action) { return none }
+  var changed = attempt
+  _ = changed.act(action)
+  changed
+}
+
+spec fn after_presses(game: Game, move: Move, presses: Int) -> Game? {
+  if presses <= 0 { game } else { (try after_presses(game, move, presses - 1)).after(move) }
+}
+
+pub proof fn holding_is_like_pressing(attempt: Attempt, way: Winding, cells: Int) {
+  require cells >= 1
+
+  // A hold leaves the game that separate presses would, and can go on just when they could.
+  claim if after_hold(attempt, way, cells) is some(held) {
+    after_presses(attempt.game, way.move, cells) == held.game
+      and held.allows(:wind_on(way)) == held.game.allows(way.move)
+  }
+
+  if cells > 1 {
+    holding_is_like_pressing(attempt, way, cells - 1)
+  } else {
+    prove after_presses(attempt.game, way.move, 0) == attempt.game
+  }
+
+  a_wind_is_one_undo(attempt, way, cells)
+}
+
+pub proof fn a_wind_is_one_undo(attempt: Attempt, way: Winding, cells: Int) {
+  require cells >= 1
+
+  // One undo takes it all back, unless it ended in a fall, which has an undo to itself.
+  claim if after_hold(attempt, way, cells) is some(held) {
+    if cells > 1 and held.game.room.status() == :fallen {
+      after_undo(held).game == after_hold(attempt, way, cells - 1)?.game
+        and after_undo(after_undo(held)).game == attempt.game
+    } else {
+      is_one_step_on(attempt, held)
+    }
+  }
+
+  claim if after_hold(attempt, way, cells) is some(held) { after_redo(after_undo(held)) == held }
+
+  if cells > 1 {
+    a_wind_is_one_undo(attempt, way, cells - 1)
+    if after_hold(attempt, way, cells - 1) is some(earlier)
+        and after_action(earlier, :wind_on(way)) is some(later) {
+      prove after_hold(attempt, way, cells) == later
+      prove earlier.game.room.status() == :playing
+      winding_on_keeps_the_undo(attempt, earlier, later)
+    }
+  }
+}
+
+proof fn winding_on_keeps_the_undo(first: Attempt, earlier: Attempt, later: Attempt) {
+  require is_one_step_on(first, earlier) and is_wound_on(earlier, later)
+  claim later.game.room.status() == :fallen or is_one_step_on(first, later)
 }

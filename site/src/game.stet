@@ -7,8 +7,8 @@ pub type Move = fresh(Direction) | play | rewind
 
 // The two moves that can be held.
 pub table Winding | move: Move {
-  play | :play
-  rewind | :rewind
+  play            | :play
+  rewind          | :rewind
 }
 
 // What the robot tried to do in a move, and what came of it.

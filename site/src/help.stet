@@ -38,7 +38,8 @@ view TapeRules() {
     "The tape is a loop, and winding is free. Dotted lines show where one lap each way would lead."
   </p>
   <p>
-    <b>"Undo"</b>" is yours, and not the robot's. It restores the room, the tape and the battery. One undo takes back a fresh step, or a whole wind: all the cells from one hold of Play, Rewind, E or Q, or from turning the pencil one way. A fall into a hole is undone by itself."
+    <b>"Undo"</b>
+    " is yours, and not the robot's. It restores the room, the tape and the battery. One undo takes back a fresh step, or a whole wind: all the cells from one hold of Play, Rewind, E or Q, or from turning the pencil one way. A fall into a hole is undone by itself."
   </p>
 }
 
