@@ -227,13 +227,7 @@ pub proof fn holding_is_like_pressing(attempt: Attempt, way: Winding, cells: Int
       and held.allows(:wind_on(way)) == held.game.allows(way.move)
   }
 
-  if cells > 1 {
-    holding_is_like_pressing(attempt, way, cells - 1)
-  } else {
-    prove after_presses(attempt.game, way.move, 0) == attempt.game
-  }
-
-  a_wind_is_one_undo(attempt, way, cells)
+  if cells > 1 { holding_is_like_pressing(attempt, way, cells - 1) }
 }
 
 pub proof fn a_wind_is_one_undo(attempt: Attempt, way: Winding, cells: Int) {
@@ -255,8 +249,6 @@ pub proof fn a_wind_is_one_undo(attempt: Attempt, way: Winding, cells: Int) {
     a_wind_is_one_undo(attempt, way, cells - 1)
     if after_hold(attempt, way, cells - 1) is some(earlier)
         and after_action(earlier, :wind_on(way)) is some(later) {
-      prove after_hold(attempt, way, cells) == later
-      prove earlier.game.room.status() == :playing
       winding_on_keeps_the_undo(attempt, earlier, later)
     }
   }
