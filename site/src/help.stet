@@ -39,7 +39,7 @@ view TapeRules() {
   </p>
   <p>
     <b>"Undo"</b>
-    " is yours, and not the robot's. It restores the room, the tape and the battery. One undo takes back a fresh step, or a whole wind: all the cells from one hold of Play, Rewind, E or Q, or from turning the pencil one way. A fall into a hole is undone by itself."
+    " is yours, and not the robot's. It restores the room, the tape and the battery. One undo takes back a fresh step, or a whole wind: all the cells from one hold of Play, Rewind, E or Q, or from turning the pencil one way. After a fall, the first undo goes back only to the edge of the hole."
   </p>
 }
 
