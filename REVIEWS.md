@@ -47,3 +47,44 @@ README.md names or allows each of these, but they could hurt a player.
 - **One key in a stale tab wipes a half-played room.** With Found Sound open in two tabs, play 13 cells in one, close it, and press Q in the other. The 13 cells are gone for good, with no warning. Should a tab catch up before it moves?
 - **The warning about an unsaved draft shows only in the studio.** Fill storage, paint, and leave the studio: the warning goes. Making room and playing on doesn't save the draft, so a reload loses those changes. Should it be saved, or the warning stay?
 - **In two cases a hint says only "Something went wrong."** One is a side C par that's been lowered by hand in storage. The other, after 15 seconds, is gold that was lost over a million moves ago. Neither is likely in play.
+
+## 2027-01-08, a second review, at 8cbd67f
+
+This one left the rules and full storage alone, and looked at the controls, the dialogs and other tabs. The code hasn't changed, so the six bugs above stand. Everything below was seen in the built site, in Chromium, at 1280 by 800 unless it says otherwise.
+
+**Tried, with nothing wrong.**
+- 2,700 random clicks, taps, drags, keys, links and reloads across two tabs, looking only for a panic.
+- A double click on Delete with the question's own Delete under it, Enter held on Play through an escape, keys behind each dialog, Caps Lock and the number pad, a pinch on the room, and a drag that's let go outside it.
+- A tab that's frozen, or left and brought back by Back, while another changes the draft. After a crash, three tabs opening at once, and a link to a track that had just been renamed.
+- Titles with control characters, a byte order mark or a reversed direction, through a link, a reload and Share. The widest titles on nine screens. Links with a query or a broken `%`.
+- 500 tracks on side C, the largest rooms made of cracked floor or of plates and gates (3 seconds and 150 MB), and 112 hints on eight of the harder tracks (2.5 seconds at worst).
+
+### Bugs, worst first
+
+None of these loses saved work.
+
+**1. A double click on Remix paints a wall into the copy.**
+- Input: in a new browser, open Tracks, and double-click Remix beside A2, Wall of Sound, with 150 ms between the clicks. Press Check.
+- Right: "Par 2." README.md says that Remix opens the studio "on a copy of that track as it begins".
+- Seen: "There's no way out.", with a new wall in row 2, column 8. Undo removes it, if the player notices. A4, A5, A6, A8 and A9 gain a wall too and keep their pars, so nothing gives it away. So do A2 and A4 with a double tap at 390 by 844.
+
+**2. A click near the top of a step button, Play or Save does nothing.**
+- Input: in Found Sound, press the mouse 2 pixels inside the top edge of Step up, and let go after 100 ms without moving it. Do the same on Play, and then hold Play there for 2 seconds.
+- Right: a fresh step, one cell, and then eight cells, as lower down the button.
+- Seen: no step, no cell, and then a single cell. It fails from 1 to 3 pixels in, and works at 5, on a step button that's 42 high. The same click on the studio's Save saves nothing, and says nothing.
+
+**3. A link that's opened straight after a crash is thrown away, if its track had just been deleted.**
+- Input: open `#T25l.AwMBAVJALkUuLi4uLi4`, which becomes C1. Play Found Sound for 20 seconds, delete C1, wait 3 seconds, and kill Chromium. Start it again, and open the same link.
+- Right: the track is added and opened, as README.md says of any link, or the line of news says why not.
+- Seen, four times in four: the game is on A1, side C doesn't have the track, the link has gone from the address, and the line of news is empty. The input is close to that of bug 5 above.
+
+**4. Deleting a track that another tab has open makes a reload forget the track that's being played.**
+- Input: leave C1 open in one tab. In a second, open Found Sound, delete C1 in Tracks, play 2 cells, and reload.
+- Right: Found Sound, since README.md says that the browser keeps "the track that you last opened".
+- Seen: A1, Press Play, which the player never picked.
+
+### For the owner to decide
+
+- **The studio draws a gate shut when the game will have it open.** In a room with no plate, every gate is open, as README.md's rule implies. So a corridor of robot, gate and exit looks barred in the studio, while Check gives it a par. Should the studio draw it open?
+- **A paint's number can resize the room.** After using the Height list, the focus stays on it. In a remix of Filler, pressing 4 for Hole then cuts the room to four rows, and Z does nothing there, though Ctrl+Z undoes it. README.md promises those keys only with the focus on the room. Should they work from the four lists too?
+- **A title can be just a space.** It's saved, and the track has no name to be seen. Should that be refused, as an empty one is?
