@@ -1,5 +1,5 @@
 import random
-import test_tabs { BrowserTab, becomes_true, css, open_tab, wait }
+import test_tabs { BrowserTab, becomes_true, css, open_tab, role, wait }
 
 // Presses a key for each move: U, R, D and L are fresh steps, > plays and < rewinds.
 pub fn key_in(tab: BrowserTab, moves: Str) {
@@ -25,6 +25,16 @@ pub fn is_drawn_at(tab: BrowserTab, selector: Str, x: Int, y: Int) -> Bool {
 pub fn square_shows(tab: BrowserTab, x: Int, y: Int, selector: Str) -> Bool {
   tab.count(css("[data-spot='{x},{y}'] {selector}")) == 1
 }
+
+// The row and column of the first square that has this on it, counting from 1.
+pub fn place(tab: BrowserTab, thing: Str) -> (Int, Int)? {
+  squares = tab.texts(role(:cell))
+  width = squares.size / tab.count(css("tr"))
+  at = try squares.find_where(square => square.starts_with(thing))
+  (at / width + 1, at % width + 1)
+}
+
+pub fn robot(tab: BrowserTab) -> (Int, Int)? { place(tab, "robot") }
 
 pub fn news(tab: BrowserTab) -> Text { tab.texts(css(".news")).join("") }
 

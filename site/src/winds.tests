@@ -1,20 +1,11 @@
 // What one undo takes back, however the tape was wound. Rows and columns count from 1.
-import test_tabs { BrowserTab, css, role, wait }
+import test_tabs { BrowserTab, css, wait }
 import ./album
-import ./helpers { game_shown, hold_key, key_in, news, open_track, pick, repeat_key, undos_left }
+import ./helpers { game_shown, hold_key, key_in, news, open_track, pick, place, repeat_key, robot, undos_left }
 import ./side_c { store_track }
 
 with test_tabs
 
-// The row and column of the first square that has this on it.
-fn place(tab: BrowserTab, thing: Str) -> (Int, Int)? {
-  squares = tab.texts(role(:cell))
-  width = squares.size / tab.count(css("tr"))
-  at = try squares.find_where(square => square.starts_with(thing))
-  (at / width + 1, at % width + 1)
-}
-
-fn robot(tab: BrowserTab) -> (Int, Int)? { place(tab, "robot") }
 fn tape(tab: BrowserTab) -> Text { tab.name_of(css(".cassette")) }
 fn is_head_on(tab: BrowserTab, cell: Int) -> Bool { tape(tab).ends_with("on cell {cell}.") }
 

@@ -1,0 +1,72 @@
+// What's kept of the records and rooms that were played while storage was full.
+import test_tabs { BrowserTab, css, wait }
+import ./helpers { key_in, open_track, pick, robot, undos_left }
+
+with test_tabs
+
+const warning = "Your moves aren't being saved."
+const press_play_route = "RRU>>>>>>>>"
+
+fn dismiss_notice(tab: BrowserTab) {
+  if tab.count("Dismiss") == 1 { tab.click("Dismiss") }
+}
+
+// Fills storage for these moves, and then makes room.
+fn key_in_unsaved(tab: BrowserTab, moves: Str) {
+  tab.set_storage_full(true)
+  key_in(tab, moves)
+  dismiss_notice(tab)
+  tab.set_storage_full(false)
+}
+
+fn summary(tab: BrowserTab) -> Text {
+  tab.click("Tracks")
+  shown = tab.texts(css(".summary")).join("")
+  tab.click("Close")
+  shown
+}
+
+test "records are saved again once there's room, though another tab has saved one (case 1)" {
+  set_time_limit(120s)
+  first = open_track("Press Play")
+  key_in_unsaved(first, press_play_route)
+  key_in(open_track("Dead Air"), "LU<<<<<>>>>>>>>>>>>>>")
+  for (code, route) in [("A2", "R>>U>>>>>>>>>>>"), ("A3", "RU>>><<<<<<<<<<<")] {
+    pick(first, code)
+    key_in(first, route)
+  }
+
+  expect not first.is_visible(warning) and summary(first) == "4 of 18 escaped, 4 gold"
+  first.reload()
+  expect summary(first) == "4 of 18 escaped, 4 gold"
+}
+
+test "the move that ends the warning saves the record too (case 2)" {
+  tab = open_track("Press Play")
+  tab.set_storage_full(true)
+  key_in(tab, press_play_route)
+  dismiss_notice(tab)
+  wait(1s)
+  tab.click("Next track")
+  key_in(tab, "R")
+  expect tab.is_visible(warning) and tab.count("Dismiss") == 0
+
+  tab.set_storage_full(false)
+  key_in(tab, ">")
+  expect not tab.is_visible(warning)
+  tab.reload()
+  expect summary(tab) == "1 of 18 escaped, 1 gold" and robot(tab) == (6, 3) and undos_left(tab) == 2
+}
+
+test "of an unsaved record and another tab's, the better is kept (case 3)" {
+  set_time_limit(120s)
+  (gold, silver) = (">".repeat(13) + "<".repeat(11), "D" + ">".repeat(12) + "<".repeat(11))
+  (unsaved, saved) = each((gold, silver), (silver, gold))
+  first = open_track("Found Sound")
+  key_in_unsaved(first, unsaved)
+  key_in(open_track("Found Sound"), saved)
+  pick(first, "A1")
+  key_in(first, "R")
+  first.reload()
+  expect summary(first) == "1 of 18 escaped, 1 gold"
+}
