@@ -69,7 +69,7 @@ view Playing() {
 view Masthead() {
   live warning: Text? = if studio.is_open and studio.is_unkept {
     "Your draft isn't being saved."
-  } else if saved.has_unsaved_moves {
+  } else if saved.has_unsaved_play {
     "Your moves aren't being saved."
   } else {
     none

@@ -74,8 +74,8 @@ fn act(action: Action) {
     note_change(none)
   }
 
-  if @status == :escaped { saved.add_score(@track_id, @current.spent) }
-  saved.set_journal(@track_id, @visit.journal())
+  score = if @status == :escaped { some(@current.spent) } else { none }
+  saved.add_move(@track_id, @visit.journal(), score)
 }
 
 pub fn announce(text: Text?) { @notice = text }

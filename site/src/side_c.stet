@@ -16,7 +16,16 @@ data Label { title: Title, par: Size, serial: Int }
 Label is Json { is_saved = true }
 
 pub var tracks = stored_tracks()
-live other_tabs = storage.watch(side_c_prefix, on.outside_change: @tracks = stored_tracks())
+live other_tabs = storage.watch(side_c_prefix, on.outside_change: catch_up())
+
+// What this tab couldn't save of a track goes with it when another tab deletes it.
+fn catch_up() {
+  known = @tracks.map(track => track.id())
+  @tracks = stored_tracks()
+  for id in known {
+    if not has(id) { saved.drop_unsaved(id) }
+  }
+}
 
 fn stored_ids() -> List<Text> {
   Storage.keys(:unsent).filter(id => id.starts_with(side_c_prefix))
