@@ -70,3 +70,34 @@ test "of an unsaved record and another tab's, the better is kept (case 3)" {
   first.reload()
   expect summary(first) == "1 of 18 escaped, 1 gold"
 }
+
+test "a move on one track doesn't put back an older room on another (case 4)" {
+  set_time_limit(120s)
+  (has_second_tab, where_left, undos) = each((true, (5, 6), 8), (false, (5, 2), 2))
+  first = open_track("Found Sound")
+  key_in_unsaved(first, ">>")
+  if has_second_tab { key_in(open_track("Found Sound"), ">>>>>>>>") }
+  pick(first, "A1")
+  key_in(first, "R")
+
+  later = open_track("Found Sound")
+  expect robot(later) == where_left and undos_left(later) == undos
+  pick(later, "A1")
+  expect robot(later) == (5, 3)
+}
+
+test "of two tabs' unsaved rooms on one track the later is kept, whichever is saved first" {
+  set_time_limit(120s)
+  tabs = List.filled_by(2, _ => open_track("Found Sound"))
+  key_in_unsaved(tabs[0], ">>>")
+  wait(1s)
+  key_in_unsaved(tabs[1], ">>")
+  for index in each([0, 1], [1, 0]) {
+    wait(1s)
+    pick(tabs[index], "A1")
+    key_in(tabs[index], "R")
+    expect not tabs[index].is_visible(warning)
+  }
+
+  expect undos_left(open_track("Found Sound")) == 2
+}
