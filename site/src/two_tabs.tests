@@ -2,20 +2,22 @@
 // the player has done says what each tab has to show.
 import random
 import test_tabs { BrowserTab, css, open_tab, wait }
-import ./helpers { key_in, pick }
+import ./helpers { game_shown, key_in, pick }
 import ./inbox { follow, link_to }
 import ./side_c { corridor, delete_track }
 
 with test_tabs
 
-// Some moves on a track, with the fresh steps that they took if they got the robot out.
-data Turn { player: Int, track: Int, spent: Int?, is_saved: Bool = false }
+// Some moves on a track, with the fresh steps that they took if they got the robot out, and the
+// room that they left if they didn't.
+data Turn { player: Int, track: Int, spent: Int?, room: List<Text>?, is_saved: Bool = false }
 
 // A track is known by its battery, which is also its title.
 type Session { tabs: List<BrowserTab>, side_c: List<Int> = [], turns: List<Turn> = [] }
 
 const routes: List<(Text, Int?)> = [
-  (">>", 0), ("R>", 1), ("RR", 2), ("LRR", 3), ("D", none), ("DR", none), ("<<", none),
+  (">>", 0), ("R>", 1), ("RR", 2), ("LRR", 3), ("D", none), ("DR", none), ("RD", none),
+  ("DD", none), ("<<", none),
 ]
 
 fn Session.code(self, track: Int) -> Text? { "C{(try @side_c.find(track)) + 1}" }
@@ -27,11 +29,11 @@ fn Session.add(edit self, player: Int, track: Int) {
 
 fn Session.play(edit self, player: Int, track: Int, route: (Text, Int?), is_full: Bool) {
   tab = @tabs[player]
-  pick(tab, "A1")
-  pick(tab, @code(track) else panic("the track has been deleted"))
+  @check_room(player, track)
   tab.press("r")
   key_in(tab, route.0)
-  @turns.push(Turn { player, track, spent: route.1 })
+  room = if route.1 is none { some(room_shown(tab)) } else { none }
+  @turns.push(Turn { player, track, spent: route.1, room })
   for edit turn in @turns {
     if turn.player == player and not is_full { turn.is_saved = true }
   }
@@ -40,6 +42,21 @@ fn Session.play(edit self, player: Int, track: Int, route: (Text, Int?), is_full
 // A tab knows of its own turns, and of those that have been saved.
 fn Session.known_to(self, player: Int, track: Int) -> List<Turn> {
   @turns.filter(turn => turn.track == track and (turn.is_saved or turn.player == player))
+}
+
+// A track's number changes when another is deleted, so this leaves out the heading.
+fn room_shown(tab: BrowserTab) -> List<Text> { game_shown(tab)[1..] }
+
+// Opens the track afresh, to find it as the last to move there left it.
+fn Session.check_room(self, player: Int, track: Int) {
+  tab = @tabs[player]
+  pick(tab, "A1")
+  pick(tab, @code(track) else panic("the track has been deleted"))
+  if @known_to(player, track).last()?.room is some(room) {
+    expect room_shown(tab) == room
+  } else {
+    expect tab.is_disabled("Undo")
+  }
 }
 
 fn Session.check(self, player: Int) {
@@ -55,7 +72,7 @@ fn Session.check(self, player: Int) {
   tab.click("Close")
 }
 
-test "each tab has the best of its own and the saved play, and warns just while its own isn't saved" {
+test "each tab has the best record and the last room, and warns just while its play isn't saved" {
   set_time_limit(5m)
   var rng = random.new(u64(each(0..4)))
   var session = Session { tabs: List.filled_by(2, _ => open_tab("/")) }
@@ -84,5 +101,9 @@ test "each tab has the best of its own and the saved play, and warns just while 
     }
 
     for other in 0..2 { session.check(other) }
+  }
+
+  for player in 0..2 {
+    for track in session.side_c { session.check_room(player, track) }
   }
 }
