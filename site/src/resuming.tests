@@ -1,6 +1,7 @@
 import random
 import test_tabs { BrowserTab, css, open_tab }
 import ./helpers { game_shown, key_in, news, open_track, random_presses }
+import ./saved { stored_letters }
 
 with test_tabs
 
@@ -130,8 +131,8 @@ test "as storage fills and empties, the warning shows just while a reload would 
     for control in burst {
       if roomy.is_disabled(control.button) { continue }
       for tab in [roomy, cramped] { tab.press(control.key) }
-      is_kept =
-        ["journals", "track"].all(key => cramped.stored(:local, key) == roomy.stored(:local, key))
+      is_kept = stored_letters(cramped) == stored_letters(roomy)
+        and cramped.stored(:local, "track") == roomy.stored(:local, "track")
       expect cramped.is_visible(warning) == not is_kept
 
       // Play goes on just the same, and there's nothing to dismiss.
@@ -157,6 +158,5 @@ test "once there's room, moves are saved again, whatever has happened to storage
 
   key_in(tab, "R")
   expect not tab.is_visible(warning)
-  expect tab.stored(:local, "journals")
-    == `{"by_title":{` + others + `"Punch In":"<<","Filler":"R"}}`
+  expect stored_letters(tab) == `{` + others + `"Punch In":"<<","Filler":"R"}`
 }

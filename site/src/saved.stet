@@ -4,20 +4,49 @@ import page { StorageArea }
 import storage
 import ./scores { Scores, best_of }
 
-// The latest visit to each track, as visit.stet writes it down. The keys are ids, which are titles
-// on sides A and B.
-data Journals { by_title: Map<Text, Text> = Map() }
-Journals is Json
-const journals_key = "journals"
+// A visit to a track, as visit.stet writes it down, and when its last move was made.
+data Journal { letters: Text, moved_at: Moment }
 
-// A track with no letters isn't listed.
-fn Journals.put(edit self, id: Str, letters: Str) {
-  claim (@by_title.get(id) else "") == letters
-  claim every other: Text {
-    other == id or @by_title.get(other) == (old @by_title).get(other)
+// The latest visit to each track. The keys are ids, which are titles on sides A and B. One that an
+// older build saved has no time.
+data Journals { by_title: Map<Text, Text> = Map(), moved_at: Map<Text, Moment> = Map() }
+Journals is Json
+
+spec fn are_alike_for(id: Text, a: Journals, b: Journals) -> Bool {
+  a.by_title.get(id) == b.by_title.get(id) and a.moved_at.get(id) == b.moved_at.get(id)
+}
+
+// Each track keeps whichever was moved on last, and in a tie the one that's here already.
+fn Journals.add_newer(edit self, offered: Map<Text, Journal>) {
+  claim every id, journal in offered {
+    if (old @moved_at).get(id) is some(before) and before >= journal.moved_at {
+      are_alike_for(id, self, old self)
+    } else {
+      @by_title.get(id) == journal.letters and @moved_at.get(id) == journal.moved_at
+    }
   }
 
-  if letters.is_empty() { _ = @by_title.swap_remove(id) } else { @by_title[id] = letters }
+  // No other track gains a room, or has its room changed.
+  claim every other: Text { offered.has(other) or are_alike_for(other, self, old self) }
+
+  for id, journal in offered {
+    if @moved_at.get(id) is some(before) and before >= journal.moved_at { continue }
+    @by_title[id] = journal.letters
+    @moved_at[id] = journal.moved_at
+  }
+}
+
+fn Journals.remove(edit self, id: Str) {
+  claim not @by_title.has(id) and not @moved_at.has(id)
+  claim every other: Text { other == id or are_alike_for(other, self, old self) }
+
+  _ = @by_title.swap_remove(id)
+  _ = @moved_at.swap_remove(id)
+}
+
+// A new move comes after the one that's saved, even if the clock has been put back since.
+fn Journals.time_of_move(self, id: Str, now: Moment) -> Moment {
+  max(now, (@moved_at.get(id) else return now) + 1ms)
 }
 
 // Scores are kept twice. Only :unsent outlasts a crash, and older builds know only the first slot.
@@ -28,24 +57,28 @@ live safe_score_slot = storage.slot(safe_scores_key, Scores {}, area: :unsent)
 live mute_switch = storage.slot("muted", false)
 
 // These two are saved during play, when a notice would cover the game. The masthead warns instead.
+const journals_key = "journals"
 live bookmark = storage.slot<Text>("track", "", shows_notice: false)
-live journals = storage.slot(journals_key, Journals {}, shows_notice: false)
-var unsaved = Map<Text, Text>()
+live journal_slot = storage.slot(journals_key, Journals {}, shows_notice: false)
 
+// This tab's play waits here until storage has taken it.
 var unsaved_scores = Scores {}
+var unsaved_journals = Map<Text, Journal>()
+
 var stored_scores = read_scores()
 live other_tabs = storage.watch("", on.outside_change: @stored_scores = read_scores())
 
 pub live results = best_of(@stored_scores, @unsaved_scores)
 pub live is_muted = @mute_switch.value
-pub live has_unsaved_play = not (@unsaved.is_empty() and @unsaved_scores.best.is_empty())
+pub live has_unsaved_play = not (@unsaved_journals.is_empty() and @unsaved_scores.best.is_empty())
 
 // Once a save has failed, a slot holds what it couldn't save, hears nothing of other tabs, and may
-// fail at every `change`. So scores are read from storage itself, and saved by `set`.
+// fail at every `change`. So scores and journals are read from storage itself, and saved by `set`.
 fn stored<T: Json + Owned>(area: StorageArea, key: Str) -> T? {
   json.try_decode<T>(try Storage.get(area, key))
 }
 
+fn read_journals() -> Journals { stored<Journals>(:local, journals_key) else Journals {} }
 fn first_copy() -> Scores { stored<Scores>(:local, scores_key) else Scores {} }
 fn safe_copy() -> Scores { stored<Scores>(:unsent, safe_scores_key) else Scores {} }
 fn read_scores() -> Scores { best_of(first_copy(), safe_copy()) }
@@ -61,13 +94,17 @@ fn change_scores(make_change: fn(edit Scores)) {
 
 pub fn toggle_mute() { @mute_switch.set(not @is_muted) }
 
-pub fn journal(id: Str) -> Text { @journals.value.by_title.get(id) else "" }
+pub fn journal(id: Str) -> Text {
+  var journals = read_journals()
+  journals.add_newer(@unsaved_journals)
+  journals.by_title.get(id) else ""
+}
 
 // Saves a move, with its score if it got the robot out, and all that couldn't be saved before it.
 pub fn add_move(id: Str, letters: Str, score: Int?) {
   if score is some(spent) { @unsaved_scores.add(id, spent) }
   save_scores()
-  store_journal(id, letters)
+  save_journal(id, letters)
 
   // A reload has to come back to this track, even if it was opened while storage was full.
   if @bookmark.has_failed { @bookmark.set(id) }
@@ -76,35 +113,33 @@ pub fn add_move(id: Str, letters: Str, score: Int?) {
 fn save_scores() {
   waiting = @unsaved_scores
   if waiting.best.is_empty() { return }
-  change_scores(it => it = best_of(it, waiting))
+  change_scores(it => it = best_of(copy it, waiting))
   if not @score_slot.has_failed and not @safe_score_slot.has_failed { @unsaved_scores = Scores {} }
 }
 
-// Removes a track's record and its half-played room.
+fn save_journal(id: Str, letters: Str) {
+  var journals = read_journals()
+  @unsaved_journals[id] = Journal { letters, moved_at: journals.time_of_move(id, Clock.now()) }
+  journals.add_newer(@unsaved_journals)
+  @journal_slot.set(journals)
+  if not @journal_slot.has_failed { @unsaved_journals.clear() }
+}
+
+// Removes a track's record and its half-played room. It adds nothing, so it needs no room.
 pub fn forget(id: Str) {
-  if read_scores().best.has(id) { change_scores(it => it.remove(id)) }
-  if journal(id) != "" { store_journal(id, "") }
   drop_unsaved(id)
+  if read_scores().best.has(id) { change_scores(it => it.remove(id)) }
+
+  var journals = read_journals()
+  if journals.by_title.has(id) {
+    journals.remove(id)
+    @journal_slot.set(journals)
+  }
 }
 
 pub fn drop_unsaved(id: Str) {
   @unsaved_scores.remove(id)
-  _ = @unsaved.swap_remove(id)
-}
-
-fn store_journal(id: Str, letters: Str) {
-  @unsaved[id] = letters
-  if @journals.has_failed { save_again() } else { @journals.change(it => it.put(id, letters)) }
-
-  if not @journals.has_failed { @unsaved.clear() }
-}
-
-// After a failure, `change` goes on failing if storage has since been cleared, or another tab has
-// saved. So this puts the unsaved journals on top of whatever is there now.
-fn save_again() {
-  var newest = stored<Journals>(:local, journals_key) else Journals {}
-  for id, letters in @unsaved { newest.put(id, letters) }
-  @journals.set(newest)
+  _ = @unsaved_journals.swap_remove(id)
 }
 
 pub fn set_last_track(id: Str) { @bookmark.set(id) }

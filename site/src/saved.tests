@@ -1,7 +1,21 @@
 import test_tabs { BrowserTab, css, open_blank_tab }
-import ./helpers { key_in, open_track }
+import ./helpers { key_in, open_track, undos_left }
 
 with test_tabs
+
+// Each track's letters, as JSON, without the times of their moves.
+pub fn stored_letters(tab: BrowserTab) -> Text? {
+  json.encode(json.decode<Journals>(try tab.stored(:local, journals_key)).by_title)
+}
+
+test "a move is saved though the last one on its track was made by a clock that ran ahead" {
+  ahead = `{"by_title":{"Duet":"<"},"moved_at":{"Duet":"2999-01-01T00:00:00.000Z"}}`
+  open_blank_tab().store(:local, journals_key, ahead)
+  tab = open_track("Duet")
+  key_in(tab, "<<")
+  tab.reload()
+  expect undos_left(tab) == 3
+}
 
 // A crash takes the latest writes to :local, and leaves the browser's other storage.
 fn crash(tab: BrowserTab, scores_on_disk: Text?) {

@@ -2,6 +2,7 @@ import test_tabs { BrowserTab, TabStorageArea, css, open_tab, wait }
 import ./helpers { game_shown, key_in, pick, undos_left }
 import ./inbox { follow, link_to }
 import ./puzzle { Puzzle, drawn }
+import ./saved { stored_letters }
 import ./track { id_for }
 
 with test_tabs
@@ -164,5 +165,5 @@ test "a track can be deleted while storage is full, and its unsaved moves go wit
   tab.set_storage_full(false)
   key_in(tab, "R")
   expect side_c_shown(tab).size == 1
-  expect tab.stored(:local, "journals") == `{"by_title":{"Press Play":"R"}}`
+  expect stored_letters(tab) == `{"Press Play":"R"}`
 }

@@ -1,7 +1,9 @@
 // What one undo takes back, however the tape was wound. Rows and columns count from 1.
 import test_tabs { BrowserTab, css, wait }
 import ./album
-import ./helpers { game_shown, hold_key, key_in, news, open_track, pick, place, repeat_key, robot, undos_left }
+import ./helpers {
+  game_shown, hold_key, key_in, news, open_track, pick, place, repeat_key, robot, undos_left,
+}
 import ./side_c { store_track }
 
 with test_tabs
