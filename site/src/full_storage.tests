@@ -1,6 +1,10 @@
 // What's kept of the records and rooms that were played while storage was full.
-import test_tabs { BrowserTab, css, wait }
+import test_tabs { BrowserTab, css, open_tab, wait }
 import ./helpers { key_in, open_track, pick, robot, undos_left }
+import ./inbox { follow, link_to }
+import ./side_c { corridor, side_c_shown }
+import ./studio_view { remix, save }
+import ./track { id_for }
 
 with test_tabs
 
@@ -100,4 +104,38 @@ test "of two tabs' unsaved rooms on one track the later is kept, whichever is sa
   }
 
   expect undos_left(open_track("Found Sound")) == 2
+}
+
+// A tab that's frozen hears of a delete and an add together, so the track never leaves its list.
+test "a track that's deleted and added again unseen doesn't get back its unsaved record or room" {
+  (link, id) = (link_to(corridor(2), "Again"), id_for(corridor(2)))
+  tab = open_track("Press Play")
+  expect follow(tab, link) == ""
+  key_in_unsaved(tab, ">>")
+  pick(tab, "C1")
+  key_in_unsaved(tab, "D")
+  pick(tab, "A1")
+
+  wait(1s)
+  elsewhere = open_tab("/", browser: "another")
+  expect follow(elsewhere, link) == ""
+  tab.store(:unsent, id, elsewhere.stored(:unsent, id))
+  key_in(tab, "R")
+  pick(tab, "C1")
+  expect side_c_shown(tab) == ["C1 | Again | par 0"] and tab.is_disabled("Undo")
+}
+
+test "a track that another tab renames keeps its unsaved record" {
+  tab = open_track("Press Play")
+  expect follow(tab, link_to(corridor(2), "Before")) == ""
+  key_in_unsaved(tab, ">>")
+
+  wait(1s)
+  other = open_tab("/")
+  remix(other, "C1")
+  other.type("Title", "After")
+  expect save(other) == ""
+  pick(tab, "A1")
+  key_in(tab, "R")
+  expect side_c_shown(other) == ["C1 | After | best 0 · par 0"]
 }
