@@ -12,19 +12,22 @@ import ./track { Track, id_for, side_c_prefix, track_for }
 pub const cannot_keep = "This browser can't keep the track. Its storage may be full."
 
 // The puzzle itself is in the id. An older track has a lower serial number.
-data Label { title: Title, par: Size, serial: Int }
+data Label { title: Title, par: Size, serial: Int, added_at: Moment = Moment.epoch() }
 Label is Json { is_saved = true }
 
 pub var tracks = stored_tracks()
+var times_added = stored_times()
 live other_tabs = storage.watch(side_c_prefix, on.outside_change: catch_up())
 
-// What this tab couldn't save of a track goes with it when another tab deletes it.
+// What this tab couldn't save of a track goes when another tab deletes it, even if it has been
+// added again by the time that this one hears.
 fn catch_up() {
-  known = @tracks.map(track => track.id())
-  @tracks = stored_tracks()
-  for id in known {
-    if not has(id) { saved.drop_unsaved(id) }
+  before = replace(edit @times_added, stored_times())
+  for id, added_at in before {
+    if @times_added.get(id) != added_at { saved.drop_unsaved(id) }
   }
+
+  @tracks = stored_tracks()
 }
 
 fn stored_ids() -> List<Text> {
@@ -32,6 +35,12 @@ fn stored_ids() -> List<Text> {
 }
 
 fn stored_label(id: Str) -> Label? { json.try_decode<Label>(try Storage.get(:unsent, id)) }
+
+fn stored_times() -> Map<Text, Moment> {
+  var times = Map<Text, Moment>()
+  for id in stored_ids() { times[id] = stored_label(id)?.added_at else continue }
+  times
+}
 
 fn stored_tracks() -> List<Track> {
   stored_ids()
@@ -64,17 +73,18 @@ pub fn check(puzzle: Puzzle) -> Verdict {
 pub fn keep(solved: Solved, title: Title) -> Bool {
   id = id_for(solved.puzzle)
   newest = stored_ids().filter_map(other => stored_label(other)?.serial).max() else 0
-  old_serial = stored_label(id)?.serial
-  label = Label { title, par: solved.par, serial: old_serial else (newest + 1) }
+  old_label = stored_label(id)
+  serial = old_label?.serial else (newest + 1)
+  label = Label { title, par: solved.par, serial, added_at: old_label?.added_at else Clock.now() }
   if not Storage.set(:unsent, id, json.encode(label)) { return false }
 
   // If it was once deleted, a crash or another tab may have put back what went with it.
-  if old_serial is none { saved.forget(id) }
-  @tracks = stored_tracks()
+  if old_label is none { saved.forget(id) }
+  catch_up()
   true
 }
 
 pub fn delete(id: Str) {
   if Storage.set(:unsent, id, none) { saved.forget(id) }
-  @tracks = stored_tracks()
+  catch_up()
 }
