@@ -139,3 +139,17 @@ test "a track that another tab renames keeps its unsaved record" {
   key_in(tab, "R")
   expect side_c_shown(other) == ["C1 | After | best 0 · par 0"]
 }
+
+test "the warning about an unsaved record stays in the studio, beside the one about the draft" {
+  tab = open_track("Press Play")
+  tab.set_storage_full(true)
+  key_in(tab, press_play_route)
+  dismiss_notice(tab)
+  remix(tab, "A1")
+  expect summary(tab) == "1 of 18 escaped, 1 gold"
+  expect tab.texts(css(".unsaved strong")) == ["Your draft isn't being saved.", warning]
+
+  tab.set_storage_full(false)
+  tab.type("Title", "Kept")
+  expect tab.texts(css(".unsaved strong")) == [warning]
+}
