@@ -17,11 +17,17 @@ h1 em { color: var(--rewind); font: italic 1em var(--font-label); letter-spacing
 /* The warning fits in the masthead, so nothing is covered or moved when it comes. */
 .unsaved { margin: 0; color: #ff9d94; font-size: 0.9rem; line-height: 1.1 }
 .has-warning .unsaved { margin-right: 0.5rem }
+.unsaved strong { display: block }
 
 /* Where there's no room for both, it takes the place of the game's name. */
 @media (max-width: 48rem) {
   .has-warning h1 { position: absolute; clip-path: inset(50%) }
   .has-warning .unsaved { flex: 1; font-size: 0.85rem }
+}
+
+/* On a phone, two warnings get a line each. */
+@media (max-width: 30rem) {
+  .unsaved strong:not(:only-child) { font-size: 0.68rem }
 }
 
 main {

@@ -67,18 +67,13 @@ view Playing() {
 }
 
 view Masthead() {
-  live warning: Text? = if studio.is_open and studio.is_unkept {
-    "Your draft isn't being saved."
-  } else if saved.has_unsaved_play {
-    "Your moves aren't being saved."
-  } else {
-    none
-  }
+  live is_draft_unsaved = studio.is_open and studio.is_unkept
 
-  <header class.has-warning={@warning is not none}>
+  <header class.has-warning={@is_draft_unsaved or saved.has_unsaved_play}>
     <h1>"Rewind " <em>"with a pencil"</em></h1>
     <p class="unsaved" role="status">
-      if @warning is some(words) { <strong>{words}</strong> }
+      if @is_draft_unsaved { <strong>"Your draft isn't being saved."</strong> }
+      if saved.has_unsaved_play { <strong>"Your moves aren't being saved."</strong> }
     </p>
     <button class="ghost" aria-label="Tracks" on.click={@shows_tracks = true}>
       <Icon name={icons.list_music}/><span class="wide-only">"Tracks"</span>

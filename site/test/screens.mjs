@@ -74,9 +74,10 @@ assert.equal(titles.length, 18);
 await tab.pickTrack(titles[0]);
 
 // Storage is filled to the last byte, so that the warning shows too.
-await tab.run(`for (let size = 1 << 23, filler = ""; size >= 1; size /= 2) {
+const fillStorage = `for (let size = 1 << 23, filler = ""; size >= 1; size /= 2) {
   try { localStorage.filler = filler + "x".repeat(size); filler = localStorage.filler; } catch {}
-}`);
+}`;
+await tab.run(fillStorage);
 await tab.press("q");
 await tab.expectText(".unsaved", "Your moves aren't being saved.");
 
@@ -107,19 +108,22 @@ await tab.expectText(".award h3", "Silver record");
 await sleep(1000);
 await measure("The award", everyScreen);
 
-// This is the most crowded that side C can be: the largest room, tape, battery and title.
+// This is the most crowded that side C can be: the largest room, tape, battery and title, and both warnings.
 const widestTitle = "巻".repeat(24);
+await tab.run(fillStorage);
+await tab.press("z");
 await tab.click("Tracks");
 await tab.click("Remix B9");
 await tab.enter("[aria-label=Title]", widestTitle);
 await tab.enter(".sizes label:last-child select", "5");
+await tab.expectText(".unsaved", "Your draft isn't being saved.Your moves aren't being saved.");
 await tab.run(`document.querySelector(".answer").append("This browser can't keep the track. Its storage may be full.")`);
 for (const pointer of ["mouse", "finger"]) {
   await tab.send("Emulation.setTouchEmulationEnabled", { enabled: pointer === "finger" });
   await measure(`The studio with a ${pointer}`, everyScreen);
 }
 
-await tab.run(`document.querySelector(".save").click()`);
+await tab.run(`localStorage.removeItem("filler"); document.querySelector(".save").click()`);
 await tab.expectText("h2", `C1 ${widestTitle}`);
 await tab.run(`document.querySelector(".news").append(${JSON.stringify(longestHint)})`);
 await measure("Side C", everyScreen);
