@@ -88,7 +88,24 @@ export async function open() {
     await expectText(".title", title);
   }
 
+  // `clickCount` is 2 for the second half of a double click. The browser counts taps for itself.
+  const mouseEvent = (type) => (x, y, clickCount = 1) =>
+    send("Input.dispatchMouseEvent", { type, x, y, button: "left", clickCount });
+  const touchEvent = (type) => (x, y) =>
+    send("Input.dispatchTouchEvent", { type, touchPoints: type === "touchEnd" ? [] : [{ x, y }] });
+  const pointers = {
+    mouse: { down: mouseEvent("mousePressed"), move: mouseEvent("mouseMoved"), up: mouseEvent("mouseReleased") },
+    finger: { down: touchEvent("touchStart"), move: touchEvent("touchMove"), up: touchEvent("touchEnd") },
+  };
+
+  // Returns the "mouse" or the "finger", on a screen of this size.
+  async function usePointer(name, width, height) {
+    await send("Emulation.setDeviceMetricsOverride", { width, height, deviceScaleFactor: 1, mobile: false });
+    await send("Emulation.setTouchEmulationEnabled", { enabled: name === "finger" });
+    return pointers[name];
+  }
+
   await send("Page.navigate", { url: `http://127.0.0.1:${server.address().port}/` });
   await expectText("h2", "A1 Press Play");
-  return { send, run, expectText, press, click, label, enter, pickTrack };
+  return { send, run, expectText, press, click, label, enter, pickTrack, usePointer };
 }
