@@ -7,6 +7,7 @@ import ./cassette { Cassette }
 import ./commands
 import ./deck { Deck, Tools }
 import ./disc { Disc }
+import ./double_press
 import ./help { Help }
 import ./inbox
 import ./news { News }
@@ -40,7 +41,7 @@ fn show_game() {
 }
 
 view Page() {
-  <div class="page dark" on.keydown={commands.press(event)} on.keyup={commands.release(event)}>
+  <div class="page dark" on.mount={double_press.guard_page()} on.keydown={commands.press(event)} on.keyup={commands.release(event)}>
     <Masthead/>
     if studio.is_open and studio.draft is some(draft) {
       <Studio draft={draft}/>

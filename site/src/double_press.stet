@@ -1,0 +1,54 @@
+// Keeps the second half of a double click or tap from whatever the first half has uncovered. Stet
+// drops its click, but painting, holds, swipes, lists and the focus all begin as the pointer goes
+// down.
+import browser
+
+const double_press_time = 500ms
+
+// How many pixels apart the two halves can be.
+const mouse_reach = 8.0
+const finger_reach = 40.0
+
+// A click uncovers things by taking away the button or the dialog that it's on.
+type Click { event: MouseEvent, control: Element }
+
+var recent_click: Click? = none
+var is_dropping = false
+
+pub fn guard_page() {
+  document.on_click(event => remember(event), capture: true)
+  document.on_pointerdown(event => {
+    @is_dropping = is_second_half(event, event.pointer_type == "mouse")
+    if @is_dropping { event.stop_propagation() }
+  }, capture: true)
+
+  document.on_mousedown(event => {
+    if @is_dropping { event.prevent_default() }
+  }, capture: true)
+}
+
+fn remember(event: MouseEvent) {
+  is_from_keyboard = event.detail == 0
+  if is_from_keyboard or @is_dropping { return }
+  control = event.target?.as<Element>()?.closest("button, dialog") else return
+  @recent_click = Click { event, control }
+  forget_soon()
+}
+
+// The time runs from when the click's work has been drawn, which is late on a slow phone.
+action forget_soon() {
+  restart if running
+
+  _ = await Window.next_frame()
+  await sleep(double_press_time)
+  @recent_click = none
+}
+
+fn is_second_half(press: MouseEvent, is_mouse: Bool) -> Bool {
+  Click { event, control } = @recent_click else return false
+
+  // Only a simulated browser presses twice in one instant, and it has no positions to compare.
+  if control.is_connected or press.time_stamp == event.time_stamp { return false }
+  distance = (press.client_x - event.client_x).hypot(press.client_y - event.client_y)
+  distance <= if is_mouse { mouse_reach } else { finger_reach }
+}
