@@ -1,5 +1,5 @@
-import test_tabs { css, open_tab, wait }
-import ./helpers { is_drawn_at, key_in, news }
+import test_tabs { BrowserTab, css, open_tab, wait }
+import ./helpers { is_drawn_at, key_in, news, open_track, robot }
 
 with test_tabs
 
@@ -107,4 +107,31 @@ test "a held arrow key takes one step, and a held Play key repeats slowly" {
   wait(200ms)
   tab.key_repeat("e")
   expect is_drawn_at(tab, ".robot", 5, 3)
+}
+
+// Presses the mouse this far inside a button's top edge, and lets go without moving it.
+pub fn press_near_top(tab: BrowserTab, button: Str, pixels: F64, time: Duration) {
+  tab.point_at(button, tab.bounding_box(button).width / 2.0, pixels)
+  tab.pointer_down()
+  wait(time)
+  tab.pointer_up()
+}
+
+test "a click or a hold just inside a button's top edge works as it does in the middle (case 7)" {
+  set_time_limit(120s)
+  pixels = each(1.0, 2.0, 3.0)
+  tab = open_track("Found Sound")
+  tab.set_frame_rate(10)
+  press_near_top(tab, "Step up", pixels, 100ms)
+  expect robot(tab) == (5, 2) and tab.texts(css(".charge")) == ["0 steps left"]
+
+  tab.click("Restart")
+  press_near_top(tab, "Play", pixels, 100ms)
+  expect tab.name_of(css(".cassette")).ends_with("The head is on cell 2.")
+
+  tab.click("Restart")
+  press_near_top(tab, "Play", pixels, 1900ms)
+  expect robot(tab) == (5, 6)
+  tab.click("Undo")
+  expect robot(tab) == (6, 2) and tab.is_disabled("Restart")
 }

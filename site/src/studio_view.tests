@@ -1,5 +1,6 @@
 import test_tabs { BrowserTab, css, open_tab, wait }
 import ./album
+import ./deck { press_near_top }
 import ./helpers { final_news, key_in, news, open_track, pick, undos_left }
 import ./inbox { follow, link_to }
 import ./puzzle { Mark }
@@ -199,4 +200,12 @@ test "a draft that's been damaged in storage is passed over" {
   expect tab.texts(css("h2")) == ["C1 One"]
   remix(tab, "C2")
   expect tab.value("Title") == "Two"
+}
+
+test "a click just inside the top edge of Save saves (case 8)" {
+  set_time_limit(120s)
+  tab = open_tab("/")
+  remix(tab, "A1")
+  press_near_top(tab, "Save", 2.0, 100ms)
+  expect final_answer(tab) == "" and tab.texts(css("h2")) == ["C1 Press Play"]
 }
