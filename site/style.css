@@ -22,6 +22,12 @@ body {
 
 button { touch-action: manipulation }
 
+/* A key sinks when it's pressed. A clear cover stays where its face was, so the pointer is still on it. */
+.key { position: relative }
+.key::before { content: ""; position: absolute; inset: 0; border-radius: inherit; transition: inherit }
+.key:active:enabled { translate: 0 4px }
+.key:active:enabled::before { translate: 0 -4px }
+
 /* A title is shown letter for letter, and may be one long word. */
 bdi { overflow-wrap: anywhere; white-space: pre-wrap; tab-size: 1 }
 

@@ -44,7 +44,7 @@
   transition: translate 60ms, box-shadow 60ms, opacity 200ms;
 }
 .key:hover:enabled { filter: brightness(1.08) }
-.key:active:enabled { translate: 0 4px; box-shadow: none }
+.key:active:enabled { box-shadow: none }
 .key:disabled { opacity: 0.3 }
 
 .wind { --face: var(--play); flex-direction: column; gap: 0.2rem }

@@ -70,7 +70,7 @@ select { width: 100%; min-width: 0; color: var(--paper); background-color: var(-
 }
 .tools .save { --face: var(--record) }
 .key:hover { filter: brightness(1.08) }
-.key:active { translate: 0 4px; box-shadow: none }
+.key:active { box-shadow: none }
 
 /* On a small screen, the palette is one row, and only the paint in use is named. */
 @media (max-width: 56rem), (max-height: 36rem) {
