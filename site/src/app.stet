@@ -41,7 +41,12 @@ fn show_game() {
 }
 
 view Page() {
-  <div class="page dark" on.mount={double_press.guard_page()} on.keydown={commands.press(event)} on.keyup={commands.release(event)}>
+  <div
+    class="page dark"
+    on.mount={double_press.guard_page()}
+    on.keydown={commands.press(event)}
+    on.keyup={commands.release(event)}
+  >
     <Masthead/>
     if studio.is_open and studio.draft is some(draft) {
       <Studio draft={draft}/>

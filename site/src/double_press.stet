@@ -45,10 +45,10 @@ action forget_soon() {
 }
 
 fn is_second_half(press: MouseEvent, is_mouse: Bool) -> Bool {
-  Click { event, control } = @recent_click else return false
+  first = @recent_click else return false
 
   // Only a simulated browser presses twice in one instant, and it has no positions to compare.
-  if control.is_connected or press.time_stamp == event.time_stamp { return false }
-  distance = (press.client_x - event.client_x).hypot(press.client_y - event.client_y)
+  if first.control.is_connected or press.time_stamp == first.event.time_stamp { return false }
+  distance = (press.client_x - first.event.client_x).hypot(press.client_y - first.event.client_y)
   distance <= if is_mouse { mouse_reach } else { finger_reach }
 }
