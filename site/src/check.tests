@@ -4,7 +4,7 @@ import ./model { Model }
 import ./puzzle { drawn, random_puzzle }
 import ./track { Track }
 
-pub fn verdict_on(puzzle: Puzzle, limit: Int = most_positions) -> Verdict {
+fn verdict_on(puzzle: Puzzle, limit: Int = most_positions) -> Verdict {
   var check = Check(puzzle, limit: limit)
   loop {
     if check.advance(100) is some(verdict) { return verdict }

@@ -1,5 +1,5 @@
-import test_tabs { BrowserTab, css, open_tab, wait }
-import ./helpers { is_drawn_at, key_in, news, open_track, robot }
+import test_tabs { css, open_tab, wait }
+import ./helpers { is_drawn_at, key_in, news, open_track, press_near_top, robot }
 
 with test_tabs
 
@@ -107,14 +107,6 @@ test "a held arrow key takes one step, and a held Play key repeats slowly" {
   wait(200ms)
   tab.key_repeat("e")
   expect is_drawn_at(tab, ".robot", 5, 3)
-}
-
-// Presses the mouse this far inside a button's top edge, and lets go without moving it.
-pub fn press_near_top(tab: BrowserTab, button: Str, pixels: F64, time: Duration) {
-  tab.point_at(button, tab.bounding_box(button).width / 2.0, pixels)
-  tab.pointer_down()
-  wait(time)
-  tab.pointer_up()
 }
 
 test "a click or a hold just inside a button's top edge works as it does in the middle (case 7)" {

@@ -1,6 +1,5 @@
 import test_tabs { BrowserTab, css, open_blank_tab, open_tab, wait }
-import ./helpers { open_track, robot, undos_left }
-import ./studio { cells_shown, final_answer, square }
+import ./helpers { cells_shown, final_answer, open_track, robot, square, undos_left }
 
 with test_tabs
 

@@ -1,19 +1,14 @@
 // What's kept of the records and rooms that were played while storage was full.
 import test_tabs { BrowserTab, css, open_tab, wait }
-import ./helpers { key_in, open_track, pick, robot, undos_left }
-import ./inbox { follow, link_to }
-import ./side_c { corridor, side_c_shown }
-import ./studio_view { remix, save }
+import ./helpers {
+  corridor, dismiss_notice, follow, key_in, link_to, moves_warning, open_track, pick, remix, robot,
+  save, side_c_shown, summary, undos_left,
+}
 import ./track { id_for }
 
 with test_tabs
 
-const warning = "Your moves aren't being saved."
 const press_play_route = "RRU>>>>>>>>"
-
-fn dismiss_notice(tab: BrowserTab) {
-  if tab.count("Dismiss") == 1 { tab.click("Dismiss") }
-}
 
 // Fills storage for these moves, and then makes room.
 fn key_in_unsaved(tab: BrowserTab, moves: Str) {
@@ -21,13 +16,6 @@ fn key_in_unsaved(tab: BrowserTab, moves: Str) {
   key_in(tab, moves)
   dismiss_notice(tab)
   tab.set_storage_full(false)
-}
-
-fn summary(tab: BrowserTab) -> Text {
-  tab.click("Tracks")
-  shown = tab.texts(css(".summary")).join("")
-  tab.click("Close")
-  shown
 }
 
 test "records are saved again once there's room, though another tab has saved one (case 1)" {
@@ -40,7 +28,7 @@ test "records are saved again once there's room, though another tab has saved on
     key_in(first, route)
   }
 
-  expect not first.is_visible(warning) and summary(first) == "4 of 18 escaped, 4 gold"
+  expect not first.is_visible(moves_warning) and summary(first) == "4 of 18 escaped, 4 gold"
   first.reload()
   expect summary(first) == "4 of 18 escaped, 4 gold"
 }
@@ -53,11 +41,11 @@ test "the move that ends the warning saves the record too (case 2)" {
   wait(1s)
   tab.click("Next track")
   key_in(tab, "R")
-  expect tab.is_visible(warning) and tab.count("Dismiss") == 0
+  expect tab.is_visible(moves_warning) and tab.count("Dismiss") == 0
 
   tab.set_storage_full(false)
   key_in(tab, ">")
-  expect not tab.is_visible(warning)
+  expect not tab.is_visible(moves_warning)
   tab.reload()
   expect summary(tab) == "1 of 18 escaped, 1 gold" and robot(tab) == (6, 3) and undos_left(tab) == 2
 }
@@ -100,7 +88,7 @@ test "of two tabs' unsaved rooms on one track the later is kept, whichever is sa
     wait(1s)
     pick(tabs[index], "A1")
     key_in(tabs[index], "R")
-    expect not tabs[index].is_visible(warning)
+    expect not tabs[index].is_visible(moves_warning)
   }
 
   expect undos_left(open_track("Found Sound")) == 2
@@ -147,9 +135,9 @@ test "the warning about an unsaved record stays in the studio, beside the one ab
   dismiss_notice(tab)
   remix(tab, "A1")
   expect summary(tab) == "1 of 18 escaped, 1 gold"
-  expect tab.texts(css(".unsaved strong")) == ["Your draft isn't being saved.", warning]
+  expect tab.texts(css(".unsaved strong")) == ["Your draft isn't being saved.", moves_warning]
 
   tab.set_storage_full(false)
   tab.type("Title", "Kept")
-  expect tab.texts(css(".unsaved strong")) == [warning]
+  expect tab.texts(css(".unsaved strong")) == [moves_warning]
 }

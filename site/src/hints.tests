@@ -1,21 +1,16 @@
 import test_tabs { BrowserTab, becomes_true, css, open_tab, wait }
 import ./album
 import ./helpers {
-  game_shown, hold_key, key_in, news, open_track, pick, random_presses, repeat_key,
+  final_news, game_shown, hold_key, key_in, news, open_track, pick, random_presses, repeat_key,
+  store_track,
 }
 import ./puzzle { drawn }
-import ./side_c { store_track }
 
 with test_tabs
 
 fn hint(tab: BrowserTab) -> Text {
   tab.click("Hint")
-  once_answered(tab)
-}
-
-fn once_answered(tab: BrowserTab) -> Text {
-  expect becomes_true(10s, () => news(tab) != "Listening to the tape…")
-  news(tab)
+  final_news(tab)
 }
 
 // Does what a hint says, as a player would who had only its words. If it offers a choice, the way
@@ -190,7 +185,7 @@ test "however hastily hints are asked for, the last is answered as if it were th
     }
 
     hasty.press("h")
-    expect hint(calm) == once_answered(hasty)
+    expect hint(calm) == final_news(hasty)
   }
 }
 

@@ -1,21 +1,12 @@
-import test_tabs { BrowserTab, css, open_tab, wait }
+import test_tabs { css, open_tab, wait }
 import ./album
-import ./helpers { final_news, game_shown, key_in, news, open_track, undos_left }
-import ./link { Shared, Title, fragment_for }
+import ./helpers {
+  corridor, final_news, follow, game_shown, key_in, link_to, news, open_track, side_c_shown,
+  undos_left,
+}
 import ./puzzle { Puzzle, drawn }
-import ./side_c { corridor, side_c_shown }
 
 with test_tabs
-
-pub fn link_to(puzzle: Puzzle, title: Title) -> Text {
-  "/#{fragment_for(Shared { title, puzzle })}"
-}
-
-// Gives the news once the link has been dealt with.
-pub fn follow(tab: BrowserTab, address: Str) -> Text {
-  tab.visit(address)
-  final_news(tab)
-}
 
 test "a link opens in a new browser, with the par that a fresh check finds" {
   tab = open_tab(link_to(drawn("@.. ... ..E", "D", 2), "Corner"))

@@ -1,6 +1,5 @@
 import test_tabs { BoundingBox, BrowserTab, becomes_true, css, open_blank_tab, open_tab }
-import ./helpers { is_drawn_at, key_in, news, open_track }
-import ./studio { final_answer, room_shown, square }
+import ./helpers { final_answer, is_drawn_at, key_in, news, open_track, room_shown, square }
 
 with test_tabs
 

@@ -1,21 +1,18 @@
 import random
-import test_tabs { BrowserTab, css, open_tab }
-import ./helpers { game_shown, key_in, news, open_track, random_presses }
-import ./saved { stored_letters }
+import test_tabs { css }
+import ./helpers {
+  game_shown, key_in, moves_warning, news, open_track, pick_by_title, random_presses,
+  stored_letters,
+}
 
 with test_tabs
-
-fn pick(tab: BrowserTab, title: Str) {
-  tab.click("Tracks")
-  tab.click(css(".name", text: title))
-}
 
 test "a look at another track doesn't wipe the recording" {
   tab = open_track("Hidden Track")
   key_in(tab, "R<<<<<<<<")
   before = game_shown(tab)
-  pick(tab, "Duet")
-  pick(tab, "Hidden Track")
+  pick_by_title(tab, "Duet")
+  pick_by_title(tab, "Hidden Track")
   expect game_shown(tab) == before
 }
 
@@ -31,9 +28,7 @@ test "a reload doesn't wipe the recording" {
 test "any play goes just as it would have, however often the player leaves and comes back" {
   set_time_limit(120s)
   (seed, title) = each((0, "Breakbeat"), (1, "Hidden Track"))
-  steady = open_tab("/", browser: "another")
-  steady.click("Mute")
-  pick(steady, title)
+  steady = open_track(title, browser: "another")
   restless = open_track(title)
   for round, burst in random_presses(seed, 60).chunks(5) {
     for control in burst {
@@ -44,9 +39,9 @@ test "any play goes just as it would have, however often the player leaves and c
     if round % 2 == 0 {
       restless.reload()
     } else {
-      pick(restless, "Duet")
+      pick_by_title(restless, "Duet")
       key_in(restless, "<")
-      pick(restless, title)
+      pick_by_title(restless, title)
     }
 
     expect game_shown(restless) == game_shown(steady)
@@ -62,13 +57,13 @@ test "two tabs keep each other's rooms, and on one track the last to move is kep
   }
 
   (filler, duet) = (game_shown(first), game_shown(second))
-  pick(first, "Duet")
+  pick_by_title(first, "Duet")
   expect game_shown(first) == duet
   key_in(first, "<<")
   expect game_shown(second) == duet
-  pick(second, "Filler")
+  pick_by_title(second, "Filler")
   expect game_shown(second) == filler
-  pick(second, "Duet")
+  pick_by_title(second, "Duet")
   expect game_shown(second) == game_shown(first)
 }
 
@@ -90,23 +85,21 @@ test "with no room to save, play goes on and other tracks can still be looked at
   key_in(tab, "RD")
   before = game_shown(tab)
   expect tab.texts(css(".charge")) == ["2 steps left"]
-  pick(tab, "Duet")
-  pick(tab, "Filler")
+  pick_by_title(tab, "Duet")
+  pick_by_title(tab, "Filler")
   expect game_shown(tab) == before
 }
-
-const warning = "Your moves aren't being saved."
 
 test "the page says so while moves can't be saved, and then saves them all" {
   tab = open_track("Punch In")
   tab.set_storage_full(true)
-  expect not tab.is_visible(warning)
+  expect not tab.is_visible(moves_warning)
   key_in(tab, "<")
-  expect tab.name_of(css(".room")).ends_with("column 7, row 2.") and tab.is_visible(warning)
+  expect tab.name_of(css(".room")).ends_with("column 7, row 2.") and tab.is_visible(moves_warning)
 
   tab.set_storage_full(false)
   key_in(tab, "<")
-  expect not tab.is_visible(warning)
+  expect not tab.is_visible(moves_warning)
   tab.reload()
   expect tab.name_of(css(".cassette")).ends_with("The head is on cell 4.")
   for _ in 0..2 { tab.click("Undo") }
@@ -117,15 +110,13 @@ test "as storage fills and empties, the warning shows just while a reload would 
   set_time_limit(120s)
   seed = each(0..3)
   var rng = random.new(u64(seed))
-  roomy = open_tab("/", browser: "another")
-  roomy.click("Mute")
-  pick(roomy, "Duet")
+  roomy = open_track("Duet", browser: "another")
   cramped = open_track("Duet")
   for burst in random_presses(seed, 36).chunks(3) {
     cramped.set_storage_full(rng.chance(0.5))
     if rng.chance(0.4) {
       title = ["Duet", "Punch In", "Radio Edit"][rng.below(3)]
-      for tab in [roomy, cramped] { pick(tab, title) }
+      for tab in [roomy, cramped] { pick_by_title(tab, title) }
     }
 
     for control in burst {
@@ -133,7 +124,7 @@ test "as storage fills and empties, the warning shows just while a reload would 
       for tab in [roomy, cramped] { tab.press(control.key) }
       is_kept = stored_letters(cramped) == stored_letters(roomy)
         and cramped.stored(:local, "track") == roomy.stored(:local, "track")
-      expect cramped.is_visible(warning) == not is_kept
+      expect cramped.is_visible(moves_warning) == not is_kept
 
       // Play goes on just the same, and there's nothing to dismiss.
       expect game_shown(cramped) == game_shown(roomy) and news(cramped) == news(roomy)
@@ -148,7 +139,7 @@ test "once there's room, moves are saved again, whatever has happened to storage
   key_in(tab, "<")
   tab.set_storage_full(true)
   key_in(tab, "<")
-  pick(tab, "Filler")
+  pick_by_title(tab, "Filler")
   tab.set_storage_full(false)
 
   // The player makes room by clearing the site's data, and may then play in another tab.
@@ -157,6 +148,6 @@ test "once there's room, moves are saved again, whatever has happened to storage
   if others != "" { key_in(open_track("Duet"), "<") }
 
   key_in(tab, "R")
-  expect not tab.is_visible(warning)
+  expect not tab.is_visible(moves_warning)
   expect stored_letters(tab) == `{` + others + `"Punch In":"<<","Filler":"R"}`
 }

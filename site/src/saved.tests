@@ -1,12 +1,7 @@
-import test_tabs { BrowserTab, css, open_blank_tab }
-import ./helpers { key_in, open_track, undos_left }
+import test_tabs { BrowserTab, open_blank_tab }
+import ./helpers { key_in, open_track, read_tracks, undos_left }
 
 with test_tabs
-
-// Each track's letters, as JSON, without the times of their moves.
-pub fn stored_letters(tab: BrowserTab) -> Text? {
-  json.encode(json.decode<Journals>(try tab.stored(:local, journals_key)).by_title)
-}
 
 test "a move is saved though the last one on its track was made by a clock that ran ahead" {
   ahead = `{"by_title":{"Duet":"<"},"moved_at":{"Duet":"2999-01-01T00:00:00.000Z"}}`
@@ -23,13 +18,6 @@ fn crash(tab: BrowserTab, scores_on_disk: Text?) {
   tab.reload()
 }
 
-fn record_shown(tab: BrowserTab) -> List<Text> {
-  tab.click("Tracks")
-  shown = tab.texts(css(".summary, [aria-current=true] small"))
-  tab.click("Close")
-  shown
-}
-
 // What's on disk at the start was written by a build that kept its records only in :local.
 test "after a crash, each track has the best of its old record and its new one" {
   set_time_limit(120s)
@@ -42,11 +30,12 @@ test "after a crash, each track has the best of its old record and its new one" 
   open_blank_tab().store(:local, "scores", on_disk)
   tab = open_track("Be Kind, Rewind")
   key_in(tab, route)
+  records = ".summary, [aria-current=true] small"
   expected: List<Text> = ["2 of 18 escaped, {golds} gold", "best {best} · par 2"]
-  expect record_shown(tab) == expected
+  expect read_tracks(tab, records) == expected
 
   // That build can still read the new record, if it's ever put back.
   expect tab.stored(:local, "scores") == `{"best":{"Filler":3,"Be Kind, Rewind":` + "{best}}}"
   crash(tab, on_disk)
-  expect record_shown(tab) == expected
+  expect read_tracks(tab, records) == expected
 }

@@ -1,8 +1,9 @@
 import test_tabs { BrowserTab, css, open_tab, role }
 import ./album
-import ./helpers { final_news, game_shown, key_in, news, open_track, pick, undos_left }
-import ./inbox { follow }
-import ./side_c { delete_track, side_c_shown, store_track }
+import ./helpers {
+  delete_track, final_news, follow, game_shown, key_in, news, open_track, pick, side_c_shown,
+  store_track, undos_left,
+}
 import ./puzzle { drawn }
 
 with test_tabs
@@ -10,7 +11,7 @@ with test_tabs
 const title = "Перемотка <b>&#?%"
 
 // Gives the link's path and fragment.
-pub fn share(tab: BrowserTab, code: Str) -> Text {
+fn share(tab: BrowserTab, code: Str) -> Text {
   tab.click("Tracks")
   tab.click("Share {code}")
   link = tab.value("Link")
@@ -53,9 +54,7 @@ test "case 5: a shared track opens in a new browser, is kept, and stays deleted"
 
 test "case 6: a link that has lost its end adds nothing" {
   link = share(sender(), "C1")
-  tab = open_tab("/", browser: "friend")
-  tab.click("Mute")
-  pick(tab, "B1")
+  tab = open_track("Found Sound", browser: "friend")
   key_in(tab, ">>")
   for lost in [1, 10] {
     expect follow(tab, link.first_bytes(link.size - lost))

@@ -1,29 +1,15 @@
 import test_tabs { BrowserTab, TabStorageArea, css, open_tab, wait }
-import ./helpers { game_shown, key_in, pick, undos_left }
-import ./inbox { follow, link_to }
+import ./helpers {
+  corridor, delete_track, follow, game_shown, key_in, link_to, pick, side_c_shown, store_track,
+  stored_letters, undos_left,
+}
 import ./puzzle { Puzzle, drawn }
-import ./saved { stored_letters }
 import ./track { id_for }
 
 with test_tabs
 
-// Two plays earn gold, and two fresh steps to the right earn silver.
-pub fn corridor(battery: Int) -> Puzzle { drawn("@.E ... ...", "R", battery) }
-
-pub fn store_track(tab: BrowserTab, puzzle: Puzzle, title: Title, serial: Int) {
-  tab.store(:unsent, id_for(puzzle), json.encode(Label { title, par: 0, serial }))
-}
-
-// Each of side C's tracks, with its number, title and record.
-pub fn side_c_shown(tab: BrowserTab) -> List<Text> {
-  tab.click("Tracks")
-  parts = tab.texts(css(".side-c .entry b, .side-c .name, .side-c .entry small"))
-  tab.click("Close")
-  parts.chunks(3).map(row => row.join(" | "))
-}
-
 // These share a title with each other, and with A1. The older one's id sorts later.
-pub fn open_with_two_tracks() -> BrowserTab {
+fn open_with_two_tracks() -> BrowserTab {
   tab = open_tab("/")
   store_track(tab, corridor(3), "Press Play", 1)
   store_track(tab, corridor(2), "Press Play", 2)
@@ -94,13 +80,6 @@ test "a track that's been damaged in storage is passed over" {
     == ["C1 | Press", "C2 | Press", "C3 | Sound"]
 }
 
-pub fn delete_track(tab: BrowserTab, code: Str, answer: Str = "Delete") {
-  tab.click("Tracks")
-  tab.click("Delete {code}")
-  tab.click(css("dialog.confirm button", text: answer))
-  tab.click("Close")
-}
-
 // Each has a record, and a room with one move to undo.
 fn play_a_little(tab: BrowserTab) {
   for (code, route) in [("A1", "RRU>>>>>>>>"), ("C1", ">>"), ("C2", "RR")] {
@@ -114,7 +93,7 @@ fn play_a_little(tab: BrowserTab) {
 test "Delete asks first, and takes one track's record and room, and no other's" {
   tab = open_with_two_tracks()
   play_a_little(tab)
-  delete_track(tab, "C1", answer: "Cancel")
+  delete_track(tab, "C1", reply: "Cancel")
   expect side_c_shown(tab).size == 2
 
   delete_track(tab, "C1")

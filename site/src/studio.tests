@@ -1,51 +1,10 @@
-import test_tabs { BrowserTab, becomes_true, css, open_tab, wait }
-import ./helpers { game_shown, is_drawn_at, key_in, open_track, pick }
+import test_tabs { BrowserTab, css, open_tab, wait }
+import ./helpers {
+  answer, cell, cells_shown, checked, game_shown, is_drawn_at, key_in, new_track, open_studio,
+  open_track, paint_at, pick, room_shown, set_tape, square,
+}
 
 with test_tabs
-
-pub fn new_track(tab: BrowserTab, width: Int, height: Int) {
-  tab.click("Tracks")
-  tab.click("New track")
-  if tab.count("Replace") == 1 { tab.click("Replace") }
-  tab.type("Width", "{width}")
-  tab.type("Height", "{height}")
-}
-
-pub fn open_studio(width: Int, height: Int) -> BrowserTab {
-  tab = open_tab("/")
-  tab.click("Mute")
-  new_track(tab, width, height)
-  tab
-}
-
-// Rows and columns count from 1, as they do in the ticket.
-pub fn square(row: Int, column: Int) -> Text { css("#square-{column - 1}-{row - 1}") }
-
-pub fn paint_at(tab: BrowserTab, brush: Str, squares: [(Int, Int)]) {
-  tab.click(brush)
-  for (row, column) in squares { tab.press_in(square(row, column), "space") }
-}
-
-// The room as its buttons name it, in a sketch's symbols, with a space after each row but the last.
-pub fn room_shown(tab: BrowserTab) -> Text {
-  width = tab.value("Width").to_int() else panic("the width isn't a number")
-  var rows = List<Text>()
-  for row in 1..=tab.count(css(".squares button")) / width {
-    var symbols = ""
-    for column in 1..=width {
-      name = tab.name_of(square(row, column))
-      mark =
-        Mark.all.first_where(it => name == "Row {row}, column {column}: {it.label.lower_ascii()}")
-      symbols.push(mark?.symbol else panic("a square has the wrong name"))
-    }
-
-    rows.push(symbols)
-  }
-
-  rows.join(" ")
-}
-
-pub fn answer(tab: BrowserTab) -> Text { tab.texts(css(".answer")).join("") }
 
 fn drag(tab: BrowserTab, through: [(Int, Int)]) {
   for index, (row, column) in through {
@@ -166,32 +125,6 @@ test "the page says so while the draft can't be kept" {
   expect room_shown(tab) == "##. ... ..."
 }
 
-pub fn cells_shown(tab: BrowserTab) -> List<Text> {
-  List.filled_by(
-    tab.count(css(".tape button")),
-    index => tab.name_of(cell(index)).cut(' ').1?.cut(' ').1 else "",
-  )
-}
-
-fn cell(index: Int) -> Text { css(".tape button:nth-child({index + 1})") }
-
-pub fn set_tape(tab: BrowserTab, steps: [Str]) {
-  tab.type("Cells", "{steps.size}")
-  for index, step in steps {
-    while tab.name_of(cell(index)) != "Cell {index + 1}: {step}" { tab.click(cell(index)) }
-  }
-}
-
-pub fn checked(tab: BrowserTab) -> Text {
-  tab.click("Check")
-  final_answer(tab)
-}
-
-pub fn final_answer(tab: BrowserTab) -> Text {
-  expect becomes_true(30s, () => tab.count(css(".answer"), showing: "Checking…") == 0)
-  answer(tab)
-}
-
 test "case 1: Check follows the exit, the battery and the tape" {
   tab = open_studio(3, 3)
   expect checked(tab) == "The room needs a robot."
@@ -211,7 +144,7 @@ test "case 1: Check follows the exit, the battery and the tape" {
   expect answer(tab) == "" and checked(tab) == "Par 1."
 }
 
-pub fn draw_case_7(tab: BrowserTab) {
+fn draw_case_7(tab: BrowserTab) {
   new_track(tab, 10, 7)
   paint_at(tab, "Robot", [(1, 1)])
   paint_at(tab, "Crate", [(4, 3), (4, 4), (4, 5), (4, 6)])

@@ -1,26 +1,13 @@
 import test_tabs { BrowserTab, css, open_tab, wait }
 import ./album
-import ./deck { press_near_top }
-import ./helpers { final_news, key_in, news, open_track, pick, undos_left }
-import ./inbox { follow, link_to }
-import ./puzzle { Mark }
-import ./side_c { corridor, delete_track, side_c_shown }
-import ./studio {
-  answer, cells_shown, checked, final_answer, open_studio, paint_at, room_shown, set_tape, square,
+import ./helpers {
+  answer, cells_shown, checked, corridor, delete_track, final_answer, final_news, follow, key_in,
+  link_to, open_studio, open_track, paint_at, pick, press_near_top, remix, room_shown, save,
+  set_tape, side_c_shown, square, undos_left,
 }
+import ./puzzle { Mark }
 
 with test_tabs
-
-pub fn remix(tab: BrowserTab, code: Str) {
-  tab.click("Tracks")
-  tab.click("Remix {code}")
-}
-
-// Gives the studio's answer, which is empty once it has closed.
-pub fn save(tab: BrowserTab) -> Text {
-  tab.click("Save")
-  final_answer(tab)
-}
 
 fn draft_shown(tab: BrowserTab) -> List<Text> {
   [tab.value("Title"), room_shown(tab), cells_shown(tab).join(" "), tab.value("Battery")]

@@ -1,10 +1,11 @@
 // Two tabs play, delete and add two tracks while storage fills and empties. A plain list of what
 // the player has done says what each tab has to show.
 import random
-import test_tabs { BrowserTab, css, open_tab, wait }
-import ./helpers { game_shown, key_in, pick }
-import ./inbox { follow, link_to }
-import ./side_c { corridor, delete_track }
+import test_tabs { BrowserTab, open_tab, wait }
+import ./helpers {
+  corridor, delete_track, dismiss_notice, follow, game_shown, key_in, link_to, moves_warning, pick,
+  read_tracks,
+}
 
 with test_tabs
 
@@ -32,7 +33,7 @@ fn Session.play(edit self, player: Int, track: Int, route: (Text, Int?), is_full
   @check_room(player, track)
   tab.press("r")
   key_in(tab, route.0)
-  room = if route.1 is none { some(room_shown(tab)) } else { none }
+  room = if route.1 is none { some(game_below_heading(tab)) } else { none }
   @turns.push(Turn { player, track, spent: route.1, room })
   for edit turn in @turns {
     if turn.player == player and not is_full { turn.is_saved = true }
@@ -45,7 +46,7 @@ fn Session.known_to(self, player: Int, track: Int) -> List<Turn> {
 }
 
 // A track's number changes when another is deleted, so this leaves out the heading.
-fn room_shown(tab: BrowserTab) -> List<Text> { game_shown(tab)[1..] }
+fn game_below_heading(tab: BrowserTab) -> List<Text> { game_shown(tab)[1..] }
 
 // Opens the track afresh, to find it as the last to move there left it.
 fn Session.check_room(self, player: Int, track: Int) {
@@ -53,7 +54,7 @@ fn Session.check_room(self, player: Int, track: Int) {
   pick(tab, "A1")
   pick(tab, @code(track) else panic("the track has been deleted"))
   if @known_to(player, track).last()?.room is some(room) {
-    expect room_shown(tab) == room
+    expect game_below_heading(tab) == room
   } else {
     expect tab.is_disabled("Undo")
   }
@@ -61,15 +62,13 @@ fn Session.check_room(self, player: Int, track: Int) {
 
 fn Session.check(self, player: Int) {
   tab = @tabs[player]
-  if tab.count("Dismiss") == 1 { tab.click("Dismiss") }
+  dismiss_notice(tab)
   has_unsaved = @turns.any(turn => turn.player == player and not turn.is_saved)
-  expect tab.is_visible("Your moves aren't being saved.") == has_unsaved
+  expect tab.is_visible(moves_warning) == has_unsaved
 
-  tab.click("Tracks")
   records = @side_c.map(track => @known_to(player, track).filter_map(turn => turn.spent).min())
-  expect tab.texts(css(".side-c .entry small"))
+  expect read_tracks(tab, ".side-c .entry small")
     == records.map(best => if best is some(spent) { "best {spent} · par 0" } else { "par 0" })
-  tab.click("Close")
 }
 
 test "each tab has the best record and the last room, and warns just while its play isn't saved" {

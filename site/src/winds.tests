@@ -2,9 +2,9 @@
 import test_tabs { BrowserTab, css, wait }
 import ./album
 import ./helpers {
-  game_shown, hold_key, key_in, news, open_track, pick, place, repeat_key, robot, undos_left,
+  game_shown, hold_key, key_in, news, open_track, pick, place, repeat_key, robot, store_track,
+  undos_left,
 }
-import ./side_c { store_track }
 
 with test_tabs
 
