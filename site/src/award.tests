@@ -1,5 +1,6 @@
 import test_tabs { css, wait }
 import ./helpers { game_shown, key_in, open_track }
+import ./routes { gold_route, silver_route }
 
 with test_tabs
 
@@ -20,9 +21,9 @@ test "one press too many on Play doesn't skip the award and leave the track" {
 test "no kind of award takes a press before it's in sight, and each does afterward" {
   set_time_limit(120s)
   (title, route, way_on) = each(
-    ("Press Play", "RRU>>>>>>>>", "Next track"),
-    ("Be Kind, Rewind", "RUR>><<<<<<<<<<<", "Next track"),
-    ("Hidden Track", "R<<<<<<<<<<<<<<<>>>R>>>>>>>>><<<<<<<<", "See your records"),
+    ("Press Play", gold_route("Press Play"), "Next track"),
+    ("Be Kind, Rewind", silver_route("Be Kind, Rewind"), "Next track"),
+    ("Hidden Track", gold_route("Hidden Track"), "See your records"),
   )
   tab = open_track(title)
   key_in(tab, route)

@@ -1,14 +1,13 @@
 // What's kept of the records and rooms that were played while storage was full.
 import test_tabs { BrowserTab, css, open_tab, wait }
 import ./helpers {
-  corridor, dismiss_notice, follow, key_in, link_to, moves_warning, open_track, pick, remix, robot,
-  save, side_c_shown, summary, undos_left,
+  corridor, dismiss_notice, follow, key_in, link_to, moves_warning, open_track, pick, pick_by_title,
+  remix, robot, save, side_c_shown, summary, undos_left,
 }
+import ./routes { gold_route, silver_route }
 import ./track { id_for }
 
 with test_tabs
-
-const press_play_route = "RRU>>>>>>>>"
 
 // Fills storage for these moves, and then makes room.
 fn key_in_unsaved(tab: BrowserTab, moves: Str) {
@@ -21,11 +20,11 @@ fn key_in_unsaved(tab: BrowserTab, moves: Str) {
 test "records are saved again once there's room, though another tab has saved one (case 1)" {
   set_time_limit(120s)
   first = open_track("Press Play")
-  key_in_unsaved(first, press_play_route)
-  key_in(open_track("Dead Air"), "LU<<<<<>>>>>>>>>>>>>>")
-  for (code, route) in [("A2", "R>>U>>>>>>>>>>>"), ("A3", "RU>>><<<<<<<<<<<")] {
-    pick(first, code)
-    key_in(first, route)
+  key_in_unsaved(first, gold_route("Press Play"))
+  key_in(open_track("Dead Air"), gold_route("Dead Air"))
+  for title in ["Wall of Sound", "Be Kind, Rewind"] {
+    pick_by_title(first, title)
+    key_in(first, gold_route(title))
   }
 
   expect not first.is_visible(moves_warning) and summary(first) == "4 of 18 escaped, 4 gold"
@@ -36,7 +35,7 @@ test "records are saved again once there's room, though another tab has saved on
 test "the move that ends the warning saves the record too (case 2)" {
   tab = open_track("Press Play")
   tab.set_storage_full(true)
-  key_in(tab, press_play_route)
+  key_in(tab, gold_route("Press Play"))
   dismiss_notice(tab)
   wait(1s)
   tab.click("Next track")
@@ -52,7 +51,7 @@ test "the move that ends the warning saves the record too (case 2)" {
 
 test "of an unsaved record and another tab's, the better is kept (case 3)" {
   set_time_limit(120s)
-  (gold, silver) = (">".repeat(13) + "<".repeat(11), "D" + ">".repeat(12) + "<".repeat(11))
+  (gold, silver) = (gold_route("Found Sound"), silver_route("Found Sound"))
   (unsaved, saved) = each((gold, silver), (silver, gold))
   first = open_track("Found Sound")
   key_in_unsaved(first, unsaved)
@@ -131,7 +130,7 @@ test "a track that another tab renames keeps its unsaved record" {
 test "the warning about an unsaved record stays in the studio, beside the one about the draft" {
   tab = open_track("Press Play")
   tab.set_storage_full(true)
-  key_in(tab, press_play_route)
+  key_in(tab, gold_route("Press Play"))
   dismiss_notice(tab)
   remix(tab, "A1")
   expect summary(tab) == "1 of 18 escaped, 1 gold"

@@ -1,40 +1,19 @@
-// Spoilers! These routes were found by a separate program, so they check the rules and the solver.
 import test_tabs { css, open_tab, role, wait }
 import ./album
 import ./game { Move }
 import ./helpers { is_drawn_at, key_in, news, open_track, square_shows }
 import ./model { Model }
+import ./routes { gold_route }
 import ./sketch { read_step }
 
 with test_tabs
-
-const routes: List<Text> = [
-  "RRU>>>>>>>>",
-  "RU>>>>>>>>>>>>>",
-  "RU>>><<<<<<<<<<<",
-  "RDR>>>>>>>>>><<<<<<<<<<",
-  "LU<<<<<>>>>>>>>>>>>>>",
-  "RDR>>>>>>>><<<<<<<<<<<<>>>>>>>>",
-  "LLU>>>>>>>>>>><<<<<<<<<<",
-  "RRU>>>>><<<<<<<<<<<<<>>>>>>>>>>",
-  "UL>>>>>>D>>>>>L<<<<<<<",
-  ">>>>>>>>>>>>><<<<<<<<<<<",
-  "<<<<<<<<<<<<D>>>>>>>>>>",
-  "<<<<<<<<<<<<<<<<<U>>>>>",
-  ">>>>>>><<<<<<<<<>>>>>>>>>><<<<<<<<<",
-  "<<R>>>>>>>>>><<<<<<<<<<<<<<<",
-  "<<<R<<<<<<<<<D>>>>>>>>>>",
-  ">>U<<<<<<<<<<<<<>>>>>>>>>>>>>>",
-  "<R<<<<<<<<<<<>>>>>>>>>>>>>>>",
-  "R<<<<<<<<<<<<<<<>>>R>>>>>>>>><<<<<<<<",
-]
 
 test "the whole cassette can be played for gold" {
   set_time_limit(10m)
   tab = open_tab("/")
   tab.click("Mute")
-  for index, route in routes {
-    key_in(tab, route)
+  for index, track in album.tracks {
+    key_in(tab, gold_route(track.title))
     expect tab.texts(css(".award h3")) == ["Gold record!"]
     wait(1s)
     tab.click(match index {
@@ -70,14 +49,14 @@ test "cracked floor is drawn as a hole once the robot has left it" {
 test "a crate that has filled a hole is drawn sunk" {
   tab = open_track("Filler")
   expect tab.count(css(".sunk")) == 0
-  key_in(tab, routes[5])
+  key_in(tab, gold_route("Filler"))
   expect tab.count(css(".sunk")) == 1
 }
 
 // Between them, these have every kind of square, and a fall.
 test "after every move, each square reads as the plain model has it" {
   set_time_limit(120s)
-  (index, route) = each((0, "RRR"), (6, routes[6]), (17, routes[17]))
+  (index, route) = each((0, "RRR"), (6, gold_route("Breakbeat")), (17, gold_route("Hidden Track")))
   track = album.tracks[index]
   tab = open_track(track.title)
   var plain = Model(track)

@@ -4,6 +4,7 @@ import ./helpers {
   game_shown, key_in, moves_warning, news, open_track, pick_by_title, random_presses,
   stored_letters,
 }
+import ./routes { gold_route }
 
 with test_tabs
 
@@ -70,7 +71,7 @@ test "two tabs keep each other's rooms, and on one track the last to move is kep
 test "a room that was escaped begins again, and one with the escape undone doesn't" {
   tab = open_track("Press Play")
   start = game_shown(tab)
-  key_in(tab, "RRU>>>>>>>>")
+  key_in(tab, gold_route("Press Play"))
   tab.press("z")
   tab.reload()
   tab.click("Redo")

@@ -1,5 +1,6 @@
 import test_tabs { BrowserTab, open_blank_tab }
 import ./helpers { key_in, open_track, read_tracks, undos_left }
+import ./routes { gold_route, silver_route }
 
 with test_tabs
 
@@ -22,9 +23,9 @@ fn crash(tab: BrowserTab, scores_on_disk: Text?) {
 test "after a crash, each track has the best of its old record and its new one" {
   set_time_limit(120s)
   (old_best, route, best, golds) = each(
-    ("", "RUR>><<<<<<<<<<<", 3, 1),
-    (`,"Be Kind, Rewind":3`, "RU>>><<<<<<<<<<<", 2, 2),
-    (`,"Be Kind, Rewind":2`, "RUR>><<<<<<<<<<<", 2, 2),
+    ("", silver_route("Be Kind, Rewind"), 3, 1),
+    (`,"Be Kind, Rewind":3`, gold_route("Be Kind, Rewind"), 2, 2),
+    (`,"Be Kind, Rewind":2`, silver_route("Be Kind, Rewind"), 2, 2),
   )
   on_disk = `{"best":{"Filler":3` + old_best + "}}"
   open_blank_tab().store(:local, "scores", on_disk)

@@ -4,6 +4,7 @@ import ./helpers {
   stored_letters, undos_left,
 }
 import ./puzzle { Puzzle, drawn }
+import ./routes { gold_route }
 import ./track { id_for }
 
 with test_tabs
@@ -48,7 +49,7 @@ test "side B still ends the tape" {
   set_time_limit(120s)
   tab = open_with_two_tracks()
   pick(tab, "B9")
-  key_in(tab, "R<<<<<<<<<<<<<<<>>>R>>>>>>>>><<<<<<<<")
+  key_in(tab, gold_route("Hidden Track"))
   expect tab.is_visible("That's the end of the tape: 1 of 18 escaped, 1 gold.")
 }
 
@@ -82,7 +83,7 @@ test "a track that's been damaged in storage is passed over" {
 
 // Each has a record, and a room with one move to undo.
 fn play_a_little(tab: BrowserTab) {
-  for (code, route) in [("A1", "RRU>>>>>>>>"), ("C1", ">>"), ("C2", "RR")] {
+  for (code, route) in [("A1", gold_route("Press Play")), ("C1", ">>"), ("C2", "RR")] {
     pick(tab, code)
     key_in(tab, route)
     pick(tab, code)

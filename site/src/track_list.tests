@@ -1,14 +1,12 @@
 import test_tabs { css, open_blank_tab, open_tab, wait }
 import ./helpers { is_drawn_at, key_in, open_track }
+import ./routes { gold_route, silver_route }
 
 with test_tabs
 
-const gold_route = "RU>>><<<<<<<<<<<"
-const silver_route = "RUR>><<<<<<<<<<<"
-
 test "an escape at par is gold, and leads on to a clean track" {
   tab = open_tab("/")
-  key_in(tab, "RRU>>>>>>>>")
+  key_in(tab, gold_route("Press Play"))
   expect tab.texts(css(".award p")) == ["Out in 3 fresh steps. Nobody could use fewer."]
   wait(1s)
   tab.press("enter")
@@ -20,7 +18,7 @@ test "silver can be bettered, and a worse run doesn't take the gold away" {
   set_time_limit(120s)
   tab = open_track("Be Kind, Rewind")
   expect tab.texts(css(".par")) == ["Gold: 2 fresh steps"]
-  key_in(tab, silver_route)
+  key_in(tab, silver_route("Be Kind, Rewind"))
   expect tab.texts(css(".award p")) == ["Out in 3 fresh steps. It can be done in 2."]
   tab.click("Tracks")
   expect tab.texts(css("[aria-current=true] small")) == ["best 3 · par 2"]
@@ -29,9 +27,9 @@ test "silver can be bettered, and a worse run doesn't take the gold away" {
 
   wait(1s)
   tab.click("Try for gold")
-  key_in(tab, gold_route)
+  key_in(tab, gold_route("Be Kind, Rewind"))
   tab.click("Restart")
-  key_in(tab, silver_route)
+  key_in(tab, silver_route("Be Kind, Rewind"))
   tab.reload()
   tab.click("Tracks")
   expect tab.texts(css("[aria-current=true] small")) == ["best 2 · par 2"]
@@ -46,7 +44,7 @@ test "a fall earns no record, and an escape earns one for its own track alone" {
   expect tab.texts(css(".summary")) == ["0 of 18 escaped, 0 gold"]
 
   tab.click(css(".name", text: "Be Kind, Rewind"))
-  key_in(tab, gold_route)
+  key_in(tab, gold_route("Be Kind, Rewind"))
   tab.click("Tracks")
   expect tab.texts(css(".entry small"))[..4] == ["par 3", "par 2", "best 2 · par 2", "par 3"]
   expect tab.texts(css(".summary")) == ["1 of 18 escaped, 1 gold"]
@@ -57,7 +55,7 @@ test "two tabs keep each other's scores, and stay on their own tracks" {
   first = open_tab("/")
   key_in(first, "RRU")
   second = open_track("Be Kind, Rewind")
-  key_in(second, gold_route)
+  key_in(second, gold_route("Be Kind, Rewind"))
   key_in(first, ">>>>>>>>")
   second.click("Tracks")
   expect second.texts(css(".summary")) == ["2 of 18 escaped, 2 gold"]
