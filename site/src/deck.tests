@@ -109,7 +109,7 @@ test "a held arrow key takes one step, and a held Play key repeats slowly" {
   expect is_drawn_at(tab, ".robot", 5, 3)
 }
 
-test "a click or a hold just inside a button's top edge works as it does in the middle (case 7)" {
+test "a click or a hold just inside a button's top edge works as it does in the middle" {
   set_time_limit(120s)
   pixels = each(1.0, 2.0, 3.0)
   tab = open_track("Found Sound")

@@ -20,7 +20,7 @@ fn is_true_copy_of_a2(tab: BrowserTab) -> Bool {
   final_answer(tab) == "Par 2." and tab.is_disabled("Undo")
 }
 
-test "a double click on Remix gives the true copy, and a later click there paints (case 5)" {
+test "a double click on Remix gives the true copy, and a later click there paints" {
   set_time_limit(120s)
   tab = open_tab("/")
   tab.click("Tracks")
@@ -31,7 +31,7 @@ test "a double click on Remix gives the true copy, and a later click there paint
   expect tab.name_of(square(2, 8)) == "Row 2, column 8: wall"
 }
 
-test "a double tap on Remix gives the true copy, though the finger strays a little (case 5)" {
+test "a double tap on Remix gives the true copy, though the finger strays a little" {
   set_time_limit(120s)
   tab = open_blank_tab()
   tab.add_touch_screen()
@@ -61,7 +61,7 @@ test "a click away from Remix paints, however soon it comes" {
   expect tab.is_enabled("Undo")
 }
 
-test "two quick presses on something that stays in view count as two (case 6)" {
+test "two quick presses on something that stays in view count as two" {
   set_time_limit(120s)
   tab = open_track("Found Sound")
   click_twice(tab, "Play")

@@ -17,7 +17,7 @@ fn key_in_unsaved(tab: BrowserTab, moves: Str) {
   tab.set_storage_full(false)
 }
 
-test "records are saved again once there's room, though another tab has saved one (case 1)" {
+test "records are saved again once there's room, though another tab has saved one" {
   set_time_limit(120s)
   first = open_track("Press Play")
   key_in_unsaved(first, gold_route("Press Play"))
@@ -32,7 +32,7 @@ test "records are saved again once there's room, though another tab has saved on
   expect summary(first) == "4 of 18 escaped, 4 gold"
 }
 
-test "the move that ends the warning saves the record too (case 2)" {
+test "the move that ends the warning saves the record too" {
   tab = open_track("Press Play")
   tab.set_storage_full(true)
   key_in(tab, gold_route("Press Play"))
@@ -49,7 +49,7 @@ test "the move that ends the warning saves the record too (case 2)" {
   expect summary(tab) == "1 of 18 escaped, 1 gold" and robot(tab) == (6, 3) and undos_left(tab) == 2
 }
 
-test "of an unsaved record and another tab's, the better is kept (case 3)" {
+test "of an unsaved record and another tab's, the better is kept" {
   set_time_limit(120s)
   (gold, silver) = (gold_route("Found Sound"), silver_route("Found Sound"))
   (unsaved, saved) = each((gold, silver), (silver, gold))
@@ -62,7 +62,7 @@ test "of an unsaved record and another tab's, the better is kept (case 3)" {
   expect summary(first) == "1 of 18 escaped, 1 gold"
 }
 
-test "a move on one track doesn't put back an older room on another (case 4)" {
+test "a move on one track doesn't put back an older room on another" {
   set_time_limit(120s)
   (has_second_tab, where_left, undos) = each((true, (5, 6), 8), (false, (5, 2), 2))
   first = open_track("Found Sound")

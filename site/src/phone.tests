@@ -66,7 +66,7 @@ fn is_across(box: BoundingBox, left: F64, width: F64) -> Bool {
   left <= box.x and box.x + box.width <= left + width
 }
 
-test "case 8: on the smallest screens, a finger can remix, paint, check, save and share" {
+test "on the smallest screens, a finger can remix, paint, check, save and share" {
   set_time_limit(120s)
   (width, height) = each((320, 568), (568, 320))
   tab = open_blank_tab()

@@ -24,7 +24,7 @@ fn share(tab: BrowserTab, code: Str) -> Text {
   "/#{fragment}"
 }
 
-// This is the track that's left after the ticket's case 4.
+// This tab is on C1, a remix of A3 whose title is awkward to put in a link.
 fn sender() -> BrowserTab {
   tab = open_track("Be Kind, Rewind")
   store_track(tab, drawn(album.tracks[2].room, "RU", 1), title, 1)
@@ -32,7 +32,7 @@ fn sender() -> BrowserTab {
   tab
 }
 
-test "case 5: a shared track opens in a new browser, is kept, and stays deleted" {
+test "a shared track opens in a new browser, is kept, and stays deleted" {
   from = sender()
   link = share(from, "C1")
   tab = open_tab(link, browser: "friend")
@@ -52,7 +52,7 @@ test "case 5: a shared track opens in a new browser, is kept, and stays deleted"
   expect final_news(tab) == "" and side_c_shown(tab).is_empty()
 }
 
-test "case 6: a link that has lost its end adds nothing" {
+test "a link that has lost its end adds nothing" {
   link = share(sender(), "C1")
   tab = open_track("Found Sound", browser: "friend")
   key_in(tab, ">>")

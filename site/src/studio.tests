@@ -125,7 +125,7 @@ test "the page says so while the draft can't be kept" {
   expect room_shown(tab) == "##. ... ..."
 }
 
-test "case 1: Check follows the exit, the battery and the tape" {
+test "Check follows the exit, the battery and the tape" {
   tab = open_studio(3, 3)
   expect checked(tab) == "The room needs a robot."
   paint_at(tab, "Robot", [(1, 1)])
@@ -144,7 +144,8 @@ test "case 1: Check follows the exit, the battery and the tape" {
   expect answer(tab) == "" and checked(tab) == "Par 1."
 }
 
-fn draw_case_7(tab: BrowserTab) {
+// The exit is walled in, so a check goes on until it reaches the limit.
+fn draw_largest_room(tab: BrowserTab) {
   new_track(tab, 10, 7)
   paint_at(tab, "Robot", [(1, 1)])
   paint_at(tab, "Crate", [(4, 3), (4, 4), (4, 5), (4, 6)])
@@ -154,10 +155,10 @@ fn draw_case_7(tab: BrowserTab) {
   tab.type("Battery", "5")
 }
 
-test "case 7: the largest room reaches the limit, and can be changed during a check" {
+test "the largest room reaches the limit, and can be changed during a check" {
   set_time_limit(120s)
   tab = open_tab("/")
-  draw_case_7(tab)
+  draw_largest_room(tab)
   before = room_shown(tab)
   paint_at(tab, "Crate", [(2, 2)])
   expect room_shown(tab) == before
@@ -175,7 +176,7 @@ test "case 7: the largest room reaches the limit, and can be changed during a ch
 test "a check is stopped by any change to the puzzle, in this tab or another" {
   set_time_limit(120s)
   tab = open_tab("/")
-  draw_case_7(tab)
+  draw_largest_room(tab)
   other = open_tab("/")
   other.click("Tracks")
   other.click("Continue draft")

@@ -13,7 +13,7 @@ fn draft_shown(tab: BrowserTab) -> List<Text> {
   [tab.value("Title"), room_shown(tab), cells_shown(tab).join(" "), tab.value("Battery")]
 }
 
-test "case 2: Save adds nothing until there's a way out" {
+test "Save adds nothing until there's a way out" {
   tab = open_studio(5, 3)
   paint_at(tab, "Wall", List.filled_by(10, i => (1 + i / 5 * 2, 1 + i % 5)))
   for (brush, column) in [("Robot", 1), ("Hole", 3), ("Exit", 5)] {
@@ -34,7 +34,7 @@ test "case 2: Save adds nothing until there's a way out" {
   expect tab.texts(css(".award h3")) == ["Gold record!"]
 }
 
-test "cases 3 and 4: a remix is a track of its own, and the same one again is only renamed" {
+test "a remix is a track of its own, and the same one again is only renamed" {
   set_time_limit(120s)
   tab = open_track("Be Kind, Rewind")
   key_in(tab, "R")
@@ -68,7 +68,7 @@ test "cases 3 and 4: a remix is a track of its own, and the same one again is on
   expect side_c_shown(tab) == ["C1 | {title} | par 0"] and tab.texts(css("h2")) == ["C1 {title}"]
 }
 
-test "case 8: each of the eighteen can be remixed, and checks at its par" {
+test "Remix opens each of the eighteen in the studio, where Check gives its par" {
   set_time_limit(300s)
   tab = open_tab("/")
   for index, track in album.tracks {
@@ -189,7 +189,7 @@ test "a draft that's been damaged in storage is passed over" {
   expect tab.value("Title") == "Two"
 }
 
-test "a click just inside the top edge of Save saves (case 8)" {
+test "a click just inside the top edge of Save saves" {
   set_time_limit(120s)
   tab = open_tab("/")
   remix(tab, "A1")

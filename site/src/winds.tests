@@ -11,7 +11,7 @@ with test_tabs
 fn tape(tab: BrowserTab) -> Text { tab.name_of(css(".cassette")) }
 fn is_head_on(tab: BrowserTab, cell: Int) -> Bool { tape(tab).ends_with("on cell {cell}.") }
 
-test "three taps and a hold are four undos (case 2)" {
+test "three taps and a hold are four undos" {
   tab = open_track("Found Sound")
   key_in(tab, ">>>")
   hold_key(tab, "e", 5)
@@ -22,7 +22,7 @@ test "three taps and a hold are four undos (case 2)" {
   expect robot(tab) == (5, 2) and is_head_on(tab, 3) and undos_left(tab) == 2
 }
 
-test "moves that were saved before there were winds are undone one by one (case 8)" {
+test "moves that were saved before there were winds are undone one by one" {
   tab = open_track("Found Sound")
   tab.store(:local, "journals", `{"by_title":{"Found Sound":">>>>>>>>>>>>>z"}}`)
   tab.reload()
@@ -106,7 +106,7 @@ fn hold(tab: BrowserTab, button: Str, cells: Int) {
 
 fn charge(tab: BrowserTab) -> Text { tab.texts(css(".charge")).join("") }
 
-test "a hold of Play and a hold of Rewind are an undo and a redo each (case 1)" {
+test "a hold of Play and a hold of Rewind are an undo and a redo each" {
   set_time_limit(120s)
   tab = open_track("Found Sound")
   hold(tab, "Play", 13)
@@ -121,7 +121,7 @@ test "a hold of Play and a hold of Rewind are an undo and a redo each (case 1)" 
   expect robot(tab) == (4, 5) and tab.is_disabled("Redo")
 }
 
-test "the first undo after a fall goes back to the edge (case 4)" {
+test "the first undo after a fall goes back to the edge" {
   tab = open_track("Press Play")
   key_in(tab, "R")
   hold(tab, "Play", 6)
@@ -136,7 +136,7 @@ test "the first undo after a fall goes back to the edge (case 4)" {
   expect news(tab).starts_with("Down the hole!")
 }
 
-test "an escape is undone with its wind, and its record stays (case 5)" {
+test "an escape is undone with its wind, and its record stays" {
   tab = open_track("Press Play")
   key_in(tab, "RRU")
   hold(tab, "Play", 8)
@@ -147,7 +147,7 @@ test "an escape is undone with its wind, and its record stays (case 5)" {
   expect tab.texts(css(".summary")) == ["1 of 18 escaped, 1 gold"]
 }
 
-test "a fresh step splits a hold of Play in two (case 6)" {
+test "a fresh step splits a hold of Play in two" {
   tab = open_track("Found Sound")
   start = game_shown(tab)
   begin_hold(tab, "Play", 2)
@@ -163,7 +163,7 @@ test "a fresh step splits a hold of Play in two (case 6)" {
   expect game_shown(tab).filter(shown => shown != "Redo") == start
 }
 
-test "winds outlast a change of track and a reload (case 7)" {
+test "winds outlast a change of track and a reload" {
   set_time_limit(120s)
   tab = open_track("Found Sound")
   hold(tab, "Play", 13)
@@ -219,7 +219,7 @@ fn turn_pencil(tab: BrowserTab, quarters: [Int]) {
   tab.pointer_up()
 }
 
-test "turning the pencil the other way begins a new wind (case 3)" {
+test "turning the pencil the other way begins a new wind" {
   tab = open_track("Be Kind, Rewind")
   key_in(tab, "RU")
   turn_pencil(tab, [1, 2, 3, 2, 1, 0, -1])

@@ -1,5 +1,5 @@
 #!/usr/bin/env node
-// The ticket's case 7, on a real clock: checks the largest room, and times how long the page stalls.
+// Checks the largest room on a real clock, and times how long the page stalls.
 import assert from "node:assert/strict";
 import { setTimeout as sleep } from "node:timers/promises";
 import { open } from "./support/chromium.mjs";
