@@ -1,10 +1,15 @@
-// What's kept of the records and rooms that were played while storage was full.
+// What the page says while storage is full, and what it keeps: moves, records, tracks and the
+// draft. two_tabs.tests fills and empties storage at random too.
+import random
 import test_tabs { BrowserTab, css, open_tab, wait }
 import ./helpers {
-  corridor, dismiss_notice, follow, key_in, link_to, moves_warning, open_track, pick, pick_by_title,
-  remix, robot, save, side_c_shown, summary, undos_left,
+  corridor, delete_track, dismiss_notice, draft_shown, follow, game_shown, key_in, link_to,
+  moves_warning, news, open_studio, open_track, open_with_two_tracks, paint_at, pick, pick_by_title,
+  random_presses, remix, remixing_the_first_of_two, robot, room_shown, save, side_c_shown,
+  stored_letters, summary, undos_left,
 }
 import ./routes { gold_route, silver_route }
+import ./side_c
 import ./track { id_for }
 
 with test_tabs
@@ -15,6 +20,79 @@ fn key_in_unsaved(tab: BrowserTab, moves: Str) {
   key_in(tab, moves)
   dismiss_notice(tab)
   tab.set_storage_full(false)
+}
+
+test "with no room to save, play goes on and other tracks can still be looked at" {
+  tab = open_track("Filler")
+  tab.set_storage_full(true)
+  key_in(tab, "RD")
+  before = game_shown(tab)
+  expect tab.texts(css(".charge")) == ["2 steps left"]
+  pick_by_title(tab, "Duet")
+  pick_by_title(tab, "Filler")
+  expect game_shown(tab) == before
+}
+
+test "the page says so while moves can't be saved, and then saves them all" {
+  tab = open_track("Punch In")
+  tab.set_storage_full(true)
+  expect not tab.is_visible(moves_warning)
+  key_in(tab, "<")
+  expect tab.name_of(css(".room")).ends_with("column 7, row 2.") and tab.is_visible(moves_warning)
+
+  tab.set_storage_full(false)
+  key_in(tab, "<")
+  expect not tab.is_visible(moves_warning)
+  tab.reload()
+  expect tab.name_of(css(".cassette")).ends_with("The head is on cell 4.")
+  for _ in 0..2 { tab.click("Undo") }
+  expect tab.is_disabled("Undo")
+}
+
+test "as storage fills and empties, the warning shows just while a reload would lose something" {
+  set_time_limit(120s)
+  seed = each(0..3)
+  var rng = random.new(u64(seed))
+  roomy = open_track("Duet", browser: "another")
+  cramped = open_track("Duet")
+  for burst in random_presses(seed, 36).chunks(3) {
+    cramped.set_storage_full(rng.chance(0.5))
+    if rng.chance(0.4) {
+      title = ["Duet", "Punch In", "Radio Edit"][rng.below(3)]
+      for tab in [roomy, cramped] { pick_by_title(tab, title) }
+    }
+
+    for control in burst {
+      if roomy.is_disabled(control.button) { continue }
+      for tab in [roomy, cramped] { tab.press(control.key) }
+      is_kept = stored_letters(cramped) == stored_letters(roomy)
+        and cramped.stored(:local, "track") == roomy.stored(:local, "track")
+      expect cramped.is_visible(moves_warning) == not is_kept
+
+      // Play goes on just the same, and there's nothing to dismiss.
+      expect game_shown(cramped) == game_shown(roomy) and news(cramped) == news(roomy)
+      expect cramped.count("Dismiss") == 0
+    }
+  }
+}
+
+test "once there's room, moves are saved again, whatever has happened to storage meanwhile" {
+  set_time_limit(120s)
+  tab = open_track("Punch In")
+  key_in(tab, "<")
+  tab.set_storage_full(true)
+  key_in(tab, "<")
+  pick_by_title(tab, "Filler")
+  tab.set_storage_full(false)
+
+  // The player makes room by clearing the site's data, and may then play in another tab.
+  tab.store(:local, "journals", none)
+  others = each("", `"Duet":"<",`)
+  if others != "" { key_in(open_track("Duet"), "<") }
+
+  key_in(tab, "R")
+  expect not tab.is_visible(moves_warning)
+  expect stored_letters(tab) == `{` + others + `"Punch In":"<<","Filler":"R"}`
 }
 
 test "records are saved again once there's room, though another tab has saved one" {
@@ -139,4 +217,51 @@ test "the warning about an unsaved record stays in the studio, beside the one ab
   tab.set_storage_full(false)
   tab.type("Title", "Kept")
   expect tab.texts(css(".unsaved strong")) == [moves_warning]
+}
+
+test "a track can be deleted while storage is full, and its unsaved moves go with it" {
+  tab = open_with_two_tracks()
+  pick(tab, "C1")
+  tab.set_storage_full(true)
+  key_in(tab, "D")
+  delete_track(tab, "C1")
+  tab.set_storage_full(false)
+  key_in(tab, "R")
+  expect side_c_shown(tab).size == 1
+  expect stored_letters(tab) == `{"Press Play":"R"}`
+}
+
+test "if the browser can't keep a link's track, the page says so, and it can be opened later" {
+  tab = open_track("Duet")
+  tab.set_storage_full(true)
+  expect follow(tab, link_to(corridor(1), "Later")) == side_c.cannot_keep
+  expect side_c_shown(tab).is_empty() and tab.texts(css("h2")) == ["B8 Duet"]
+  tab.set_storage_full(false)
+  expect follow(tab, link_to(corridor(1), "Later")) == "" and tab.texts(css("h2")) == ["C1 Later"]
+}
+
+test "the page says so while the draft can't be kept" {
+  tab = open_studio(3, 3)
+  tab.set_storage_full(true)
+  paint_at(tab, "Wall", [(1, 1)])
+  expect tab.is_visible("Your draft isn't being saved.")
+  tab.set_storage_full(false)
+  paint_at(tab, "Wall", [(1, 2)])
+  expect not tab.is_visible("Your draft isn't being saved.")
+  tab.reload()
+  expect room_shown(tab) == "##. ... ..."
+}
+
+test "if the browser can't keep a track, the page says so, and the draft stays" {
+  tab = remixing_the_first_of_two()
+  if each(false, true) { tab.type("Battery", "3") }
+  tab.type("Title", "Lost")
+  before = draft_shown(tab)
+  tab.set_storage_full(true)
+  expect save(tab) == "This browser can't keep the track. Its storage may be full."
+  expect side_c_shown(tab) == ["C1 | One | par 0", "C2 | Two | par 0"]
+    and draft_shown(tab) == before
+  tab.set_storage_full(false)
+  tab.reload()
+  expect draft_shown(tab) == before and save(tab) == ""
 }

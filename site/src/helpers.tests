@@ -181,6 +181,15 @@ pub fn store_track(tab: BrowserTab, puzzle: Puzzle, title: Str, serial: Int) {
   tab.store(:unsent, id_for(puzzle), label)
 }
 
+// These share a title with each other, and with A1. The older one's id sorts later.
+pub fn open_with_two_tracks() -> BrowserTab {
+  tab = open_tab("/")
+  store_track(tab, corridor(3), "Press Play", 1)
+  store_track(tab, corridor(2), "Press Play", 2)
+  tab.click("Mute")
+  tab
+}
+
 pub fn delete_track(tab: BrowserTab, code: Str, reply: Str = "Delete") {
   tab.click("Tracks")
   tab.click("Delete {code}")
@@ -271,4 +280,21 @@ pub fn checked(tab: BrowserTab) -> Text {
 pub fn save(tab: BrowserTab) -> Text {
   tab.click("Save")
   final_answer(tab)
+}
+
+pub fn draft_shown(tab: BrowserTab) -> List<Text> {
+  [tab.value("Title"), room_shown(tab), cells_shown(tab).join(" "), tab.value("Battery")]
+}
+
+// C1 is half played, and is in the studio.
+pub fn remixing_the_first_of_two() -> BrowserTab {
+  tab = open_track("Duet")
+  for (battery, title) in [(1, "One"), (2, "Two")] {
+    _ = follow(tab, link_to(corridor(battery), title))
+  }
+
+  pick(tab, "C1")
+  key_in(tab, "D")
+  remix(tab, "C1")
+  tab
 }

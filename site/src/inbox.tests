@@ -52,15 +52,6 @@ test "a link that's cut short, or has no par, adds nothing and the game goes on"
   expect side_c_shown(tab).is_empty() and undos_left(tab) == 3
 }
 
-test "if the browser can't keep a link's track, the page says so, and it can be opened later" {
-  tab = open_track("Duet")
-  tab.set_storage_full(true)
-  expect follow(tab, link_to(corridor(1), "Later")) == side_c.cannot_keep
-  expect side_c_shown(tab).is_empty() and tab.texts(css("h2")) == ["B8 Duet"]
-  tab.set_storage_full(false)
-  expect follow(tab, link_to(corridor(1), "Later")) == "" and tab.texts(css("h2")) == ["C1 Later"]
-}
-
 test "a second link takes over from one that's still being checked" {
   set_time_limit(120s)
   tab = open_track("Duet")

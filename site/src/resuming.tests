@@ -1,9 +1,6 @@
 import random
 import test_tabs { css }
-import ./helpers {
-  game_shown, key_in, moves_warning, news, open_track, pick_by_title, random_presses,
-  stored_letters,
-}
+import ./helpers { game_shown, key_in, open_track, pick_by_title, random_presses }
 import ./routes { gold_route }
 
 with test_tabs
@@ -78,77 +75,4 @@ test "a room that was escaped begins again, and one with the escape undone doesn
   expect tab.texts(css(".award h3")) == ["Gold record!"]
   tab.reload()
   expect game_shown(tab) == start
-}
-
-test "with no room to save, play goes on and other tracks can still be looked at" {
-  tab = open_track("Filler")
-  tab.set_storage_full(true)
-  key_in(tab, "RD")
-  before = game_shown(tab)
-  expect tab.texts(css(".charge")) == ["2 steps left"]
-  pick_by_title(tab, "Duet")
-  pick_by_title(tab, "Filler")
-  expect game_shown(tab) == before
-}
-
-test "the page says so while moves can't be saved, and then saves them all" {
-  tab = open_track("Punch In")
-  tab.set_storage_full(true)
-  expect not tab.is_visible(moves_warning)
-  key_in(tab, "<")
-  expect tab.name_of(css(".room")).ends_with("column 7, row 2.") and tab.is_visible(moves_warning)
-
-  tab.set_storage_full(false)
-  key_in(tab, "<")
-  expect not tab.is_visible(moves_warning)
-  tab.reload()
-  expect tab.name_of(css(".cassette")).ends_with("The head is on cell 4.")
-  for _ in 0..2 { tab.click("Undo") }
-  expect tab.is_disabled("Undo")
-}
-
-test "as storage fills and empties, the warning shows just while a reload would lose something" {
-  set_time_limit(120s)
-  seed = each(0..3)
-  var rng = random.new(u64(seed))
-  roomy = open_track("Duet", browser: "another")
-  cramped = open_track("Duet")
-  for burst in random_presses(seed, 36).chunks(3) {
-    cramped.set_storage_full(rng.chance(0.5))
-    if rng.chance(0.4) {
-      title = ["Duet", "Punch In", "Radio Edit"][rng.below(3)]
-      for tab in [roomy, cramped] { pick_by_title(tab, title) }
-    }
-
-    for control in burst {
-      if roomy.is_disabled(control.button) { continue }
-      for tab in [roomy, cramped] { tab.press(control.key) }
-      is_kept = stored_letters(cramped) == stored_letters(roomy)
-        and cramped.stored(:local, "track") == roomy.stored(:local, "track")
-      expect cramped.is_visible(moves_warning) == not is_kept
-
-      // Play goes on just the same, and there's nothing to dismiss.
-      expect game_shown(cramped) == game_shown(roomy) and news(cramped) == news(roomy)
-      expect cramped.count("Dismiss") == 0
-    }
-  }
-}
-
-test "once there's room, moves are saved again, whatever has happened to storage meanwhile" {
-  set_time_limit(120s)
-  tab = open_track("Punch In")
-  key_in(tab, "<")
-  tab.set_storage_full(true)
-  key_in(tab, "<")
-  pick_by_title(tab, "Filler")
-  tab.set_storage_full(false)
-
-  // The player makes room by clearing the site's data, and may then play in another tab.
-  tab.store(:local, "journals", none)
-  others = each("", `"Duet":"<",`)
-  if others != "" { key_in(open_track("Duet"), "<") }
-
-  key_in(tab, "R")
-  expect not tab.is_visible(moves_warning)
-  expect stored_letters(tab) == `{` + others + `"Punch In":"<<","Filler":"R"}`
 }

@@ -1,22 +1,13 @@
 import test_tabs { BrowserTab, TabStorageArea, css, open_tab, wait }
 import ./helpers {
-  corridor, delete_track, follow, game_shown, key_in, link_to, pick, side_c_shown, store_track,
-  stored_letters, undos_left,
+  corridor, delete_track, follow, game_shown, key_in, link_to, open_with_two_tracks, pick,
+  side_c_shown, store_track, undos_left,
 }
 import ./puzzle { Puzzle, drawn }
 import ./routes { gold_route }
 import ./track { id_for }
 
 with test_tabs
-
-// These share a title with each other, and with A1. The older one's id sorts later.
-fn open_with_two_tracks() -> BrowserTab {
-  tab = open_tab("/")
-  store_track(tab, corridor(3), "Press Play", 1)
-  store_track(tab, corridor(2), "Press Play", 2)
-  tab.click("Mute")
-  tab
-}
 
 test "side C starts empty" {
   tab = open_tab("/")
@@ -134,16 +125,4 @@ test "every tab leaves a deleted track, which is new if it's added again" {
 
   expect follow(other, link_to(corridor(2), "Again")) == "" and other.is_disabled("Undo")
   expect side_c_shown(tab) == ["C1 | Press Play | best 0 · par 0", "C2 | Again | par 0"]
-}
-
-test "a track can be deleted while storage is full, and its unsaved moves go with it" {
-  tab = open_with_two_tracks()
-  pick(tab, "C1")
-  tab.set_storage_full(true)
-  key_in(tab, "D")
-  delete_track(tab, "C1")
-  tab.set_storage_full(false)
-  key_in(tab, "R")
-  expect side_c_shown(tab).size == 1
-  expect stored_letters(tab) == `{"Press Play":"R"}`
 }

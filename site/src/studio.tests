@@ -113,18 +113,6 @@ test "two tabs share the one draft, and neither's Undo can erase the other's wor
   expect room_shown(first) == "E.. ... ..=" and first.is_disabled("Undo")
 }
 
-test "the page says so while the draft can't be kept" {
-  tab = open_studio(3, 3)
-  tab.set_storage_full(true)
-  paint_at(tab, "Wall", [(1, 1)])
-  expect tab.is_visible("Your draft isn't being saved.")
-  tab.set_storage_full(false)
-  paint_at(tab, "Wall", [(1, 2)])
-  expect not tab.is_visible("Your draft isn't being saved.")
-  tab.reload()
-  expect room_shown(tab) == "##. ... ..."
-}
-
 test "Check follows the exit, the battery and the tape" {
   tab = open_studio(3, 3)
   expect checked(tab) == "The room needs a robot."

@@ -1,17 +1,13 @@
-import test_tabs { BrowserTab, css, open_tab, wait }
+import test_tabs { css, open_tab, wait }
 import ./album
 import ./helpers {
-  answer, cells_shown, checked, corridor, delete_track, final_answer, final_news, follow, key_in,
-  link_to, open_studio, open_track, paint_at, pick, press_near_top, remix, room_shown, save,
-  set_tape, side_c_shown, square, undos_left,
+  answer, checked, corridor, delete_track, draft_shown, final_answer, final_news, follow, key_in,
+  link_to, open_studio, open_track, paint_at, pick, press_near_top, remix,
+  remixing_the_first_of_two, save, set_tape, side_c_shown, square, undos_left,
 }
 import ./puzzle { Mark }
 
 with test_tabs
-
-fn draft_shown(tab: BrowserTab) -> List<Text> {
-  [tab.value("Title"), room_shown(tab), cells_shown(tab).join(" "), tab.value("Battery")]
-}
 
 test "Save adds nothing until there's a way out" {
   tab = open_studio(5, 3)
@@ -78,19 +74,6 @@ test "Remix opens each of the eighteen in the studio, where Check gives its par"
   }
 }
 
-// C1 is half played, and is in the studio.
-fn remixing_the_first_of_two() -> BrowserTab {
-  tab = open_track("Duet")
-  for (battery, title) in [(1, "One"), (2, "Two")] {
-    _ = follow(tab, link_to(corridor(battery), title))
-  }
-
-  pick(tab, "C1")
-  key_in(tab, "D")
-  remix(tab, "C1")
-  tab
-}
-
 test "a track that's renamed keeps its number and its half-played room" {
   tab = remixing_the_first_of_two()
   tab.type("Title", "Uno")
@@ -115,20 +98,6 @@ test "a title is one step to undo, keeps Check's answer, and has to have 1 to 24
 
   tab.type("Title", "𝄞".repeat(24))
   expect answer(tab) == "" and save(tab) == "" and tab.texts(css("h2")) == ["C1 " + "𝄞".repeat(24)]
-}
-
-test "if the browser can't keep a track, the page says so, and the draft stays" {
-  tab = remixing_the_first_of_two()
-  if each(false, true) { tab.type("Battery", "3") }
-  tab.type("Title", "Lost")
-  before = draft_shown(tab)
-  tab.set_storage_full(true)
-  expect save(tab) == "This browser can't keep the track. Its storage may be full."
-  expect side_c_shown(tab) == ["C1 | One | par 0", "C2 | Two | par 0"]
-    and draft_shown(tab) == before
-  tab.set_storage_full(false)
-  tab.reload()
-  expect draft_shown(tab) == before and save(tab) == ""
 }
 
 test "a save that's under way is stopped by a change to the puzzle, or by leaving" {
