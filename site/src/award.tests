@@ -1,8 +1,18 @@
-import test_tabs { css, wait }
+import test_tabs { css, open_tab, wait }
 import ./helpers { game_shown, key_in, open_track }
 import ./routes { gold_route, silver_route }
 
 with test_tabs
+
+test "an escape at par is gold, and leads on to a clean track" {
+  tab = open_tab("/")
+  key_in(tab, gold_route("Press Play"))
+  expect tab.texts(css(".award p")) == ["Out in 3 fresh steps. Nobody could use fewer."]
+  wait(1s)
+  tab.press("enter")
+  expect tab.texts(css("h2")) == ["A2 Wall of Sound"]
+  expect tab.count(css(".award")) == 0 and tab.is_disabled("Undo")
+}
 
 test "one press too many on Play doesn't skip the award and leave the track" {
   tab = open_track("Press Play")

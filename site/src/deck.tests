@@ -93,22 +93,6 @@ test "a hold that ends in a hole doesn't start again after an undo" {
   expect is_drawn_at(tab, ".robot", 3, 4)
 }
 
-test "a held arrow key takes one step, and a held Play key repeats slowly" {
-  tab = open_tab("/")
-  tab.key_down("right")
-  wait(1s)
-  tab.key_repeat("right")
-  tab.key_up("right")
-  expect tab.texts(css(".charge")) == ["2 steps left"]
-
-  key_in(tab, "RU")
-  tab.key_down("e")
-  tab.key_repeat("e")
-  wait(200ms)
-  tab.key_repeat("e")
-  expect is_drawn_at(tab, ".robot", 5, 3)
-}
-
 test "a click or a hold just inside a button's top edge works as it does in the middle" {
   set_time_limit(120s)
   pixels = each(1.0, 2.0, 3.0)

@@ -1,4 +1,4 @@
-import test_tabs { BrowserTab, open_blank_tab }
+import test_tabs { BrowserTab, css, open_blank_tab, open_tab }
 import ./helpers { key_in, open_track, read_tracks, undos_left }
 import ./routes { gold_route, silver_route }
 
@@ -39,4 +39,24 @@ test "after a crash, each track has the best of its old record and its new one" 
   expect tab.stored(:local, "scores") == `{"best":{"Filler":3,"Be Kind, Rewind":` + "{best}}}"
   crash(tab, on_disk)
   expect read_tracks(tab, records) == expected
+}
+
+test "two tabs keep each other's scores, and stay on their own tracks" {
+  set_time_limit(120s)
+  first = open_tab("/")
+  key_in(first, "RRU")
+  second = open_track("Be Kind, Rewind")
+  key_in(second, gold_route("Be Kind, Rewind"))
+  key_in(first, ">>>>>>>>")
+  second.click("Tracks")
+  expect second.texts(css(".summary")) == ["2 of 18 escaped, 2 gold"]
+}
+
+test "the page starts afresh if what was saved makes no sense" {
+  tab = open_blank_tab()
+  tab.store(:local, "track", `"No Such Song"`)
+  tab.store(:local, "scores", "[")
+  tab.store(:local, "journals", "[")
+  tab.visit("/")
+  expect tab.texts(css("h2")) == ["A1 Press Play"]
 }

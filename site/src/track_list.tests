@@ -1,18 +1,8 @@
-import test_tabs { css, open_blank_tab, open_tab, wait }
+import test_tabs { css, open_tab, wait }
 import ./helpers { is_drawn_at, key_in, open_track }
 import ./routes { gold_route, silver_route }
 
 with test_tabs
-
-test "an escape at par is gold, and leads on to a clean track" {
-  tab = open_tab("/")
-  key_in(tab, gold_route("Press Play"))
-  expect tab.texts(css(".award p")) == ["Out in 3 fresh steps. Nobody could use fewer."]
-  wait(1s)
-  tab.press("enter")
-  expect tab.texts(css("h2")) == ["A2 Wall of Sound"]
-  expect tab.count(css(".award")) == 0 and tab.is_disabled("Undo")
-}
 
 test "silver can be bettered, and a worse run doesn't take the gold away" {
   set_time_limit(120s)
@@ -50,17 +40,6 @@ test "a fall earns no record, and an escape earns one for its own track alone" {
   expect tab.texts(css(".summary")) == ["1 of 18 escaped, 1 gold"]
 }
 
-test "two tabs keep each other's scores, and stay on their own tracks" {
-  set_time_limit(120s)
-  first = open_tab("/")
-  key_in(first, "RRU")
-  second = open_track("Be Kind, Rewind")
-  key_in(second, gold_route("Be Kind, Rewind"))
-  key_in(first, ">>>>>>>>")
-  second.click("Tracks")
-  expect second.texts(css(".summary")) == ["2 of 18 escaped, 2 gold"]
-}
-
 test "keys don't reach the room behind the list, and picking the same track loses nothing" {
   tab = open_tab("/")
   key_in(tab, "R")
@@ -68,13 +47,4 @@ test "keys don't reach the room behind the list, and picking the same track lose
   key_in(tab, "R")
   tab.click(css(".name", text: "Press Play"))
   expect is_drawn_at(tab, ".robot", 2, 4)
-}
-
-test "the page starts afresh if what was saved makes no sense" {
-  tab = open_blank_tab()
-  tab.store(:local, "track", `"No Such Song"`)
-  tab.store(:local, "scores", "[")
-  tab.store(:local, "journals", "[")
-  tab.visit("/")
-  expect tab.texts(css("h2")) == ["A1 Press Play"]
 }
