@@ -79,3 +79,43 @@ test "the keys paint, undo and redo in the studio, and don't reach the game" {
   tab.click("Leave the studio")
   expect game_shown(tab) == before
 }
+
+const bare_room = "....... ....... ....... ....... ......."
+
+test "a drag that leaves the room paints nothing out there, and is still one step" {
+  set_time_limit(120s)
+  tab = open_studio(7, 5)
+  tab.resize(1280, 800)
+  side = tab.bounding_box(square(1, 1)).width
+  tab.hover(square(1, 6))
+  tab.pointer_down()
+  for row in [1, 3] { tab.point_at(square(row, 7), side * 1.5, side / 2.0) }
+  tab.point_at(square(3, 7), side / 2.0, side / 2.0)
+  tab.pointer_up()
+  painted = ".....## ....... ......# ....... ......."
+  expect room_shown(tab) == painted
+  tab.press("ctrl+z")
+  expect room_shown(tab) == bare_room
+  tab.press("ctrl+shift+z")
+  expect room_shown(tab) == painted
+}
+
+test "a second finger paints nothing while the first is down" {
+  set_time_limit(120s)
+  tab = open_studio(7, 5)
+  tab.resize(1280, 800)
+  tab.finger_down(square(1, 1), 10.0, 10.0)
+  tab.finger_down(square(5, 1), 10.0, 10.0, finger: 2)
+  tab.finger_move(square(1, 3), 10.0, 10.0)
+  tab.finger_move(square(5, 3), 10.0, 10.0, finger: 2)
+  for finger in each([1, 2], [2, 1]) { tab.finger_up(finger: finger) }
+  expect room_shown(tab) == "###.... ....... ....... ....... ......."
+  tab.click("Undo")
+  expect room_shown(tab) == bare_room
+}
+
+test "a right click paints nothing" {
+  tab = open_studio(7, 5)
+  tab.right_click(square(2, 2))
+  expect room_shown(tab) == bare_room and tab.is_disabled("Undo")
+}

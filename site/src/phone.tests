@@ -1,20 +1,7 @@
 import test_tabs { BoundingBox, BrowserTab, becomes_true, css, open_blank_tab, open_tab }
-import ./helpers { final_answer, is_drawn_at, key_in, news, open_track, room_shown, square }
+import ./helpers { final_answer, key_in, news, open_track, room_shown, square }
 
 with test_tabs
-
-test "a swipe on the room is one fresh step, and a tap or an interrupted swipe is none" {
-  tab = open_tab("/")
-  room = css(".room")
-  tab.tap(room)
-  tab.finger_down(room, 100.0, 100.0)
-  tab.finger_move(room, 100.0, 10.0)
-  tab.cancel_touch()
-  tab.finger_down(room, 100.0, 200.0)
-  tab.finger_move(room, 400.0, 230.0)
-  tab.finger_up()
-  expect is_drawn_at(tab, ".robot", 2, 4) and tab.texts(css(".charge")) == ["2 steps left"]
-}
 
 test "the room and every button fit on the screen together" {
   set_time_limit(120s)

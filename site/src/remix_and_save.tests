@@ -2,8 +2,9 @@
 import test_tabs { css, open_tab, wait }
 import ./album
 import ./helpers {
-  answer, checked, delete_track, draft_shown, final_news, key_in, open_studio, open_track, paint_at,
-  pick, remix, remixing_the_first_of_two, save, set_tape, side_c_shown, square, undos_left,
+  answer, checked, delete_track, draft_shown, final_answer, final_news, key_in, open_studio,
+  open_track, paint_at, pick, remix, remixing_the_first_of_two, save, set_tape, side_c_shown,
+  square, undos_left,
 }
 
 with test_tabs
@@ -108,4 +109,15 @@ test "a save that's under way is stopped by a change to the puzzle, or by leavin
   if each(false, true) { tab.type("Battery", "1") } else { tab.click("Leave the studio") }
   wait(5s)
   expect side_c_shown(tab).is_empty()
+}
+
+test "a title that's typed during Save's check is the one that's saved" {
+  set_time_limit(120s)
+  tab = open_tab("/")
+  remix(tab, "B9")
+  tab.click("Save")
+  tab.type("Title", "Encore")
+  expect answer(tab) == "Checking…"
+  expect final_answer(tab) == "" and tab.texts(css("h2")) == ["C1 Encore"]
+  expect side_c_shown(tab) == ["C1 | Encore | par 2"]
 }

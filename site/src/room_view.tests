@@ -1,7 +1,7 @@
 import test_tabs { css, open_tab, role }
 import ./album
 import ./game { Move }
-import ./helpers { is_drawn_at, key_in, news, open_track, square_shows }
+import ./helpers { is_drawn_at, key_in, news, open_track, robot, square_shows }
 import ./model { Model }
 import ./routes { gold_route }
 import ./sketch { read_step }
@@ -61,4 +61,40 @@ test "after every move, each square reads as the plain model has it" {
     key_in(tab, "{Char(letter)}")
     expect tab.texts(role(:cell)) == plain.read_out(track)
   }
+}
+
+test "a swipe on the room is one fresh step, and a tap or an interrupted swipe is none" {
+  tab = open_tab("/")
+  room = css(".room")
+  tab.tap(room)
+  tab.finger_down(room, 100.0, 100.0)
+  tab.finger_move(room, 100.0, 10.0)
+  tab.cancel_touch()
+  tab.finger_down(room, 100.0, 200.0)
+  tab.finger_move(room, 400.0, 230.0)
+  tab.finger_up()
+  expect is_drawn_at(tab, ".robot", 2, 4) and tab.texts(css(".charge")) == ["2 steps left"]
+}
+
+// The room's own coordinates are scaled, so these two measure in pixels on the stage around it.
+test "a swipe of 24 pixels is too short to be a step, and one of 32 isn't" {
+  set_time_limit(120s)
+  (pixels, ends_on, charge) = each((24.0, (5, 2), "3 steps left"), (32.0, (5, 3), "2 steps left"))
+  tab = open_track("Press Play")
+  tab.resize(390, 844)
+  tab.finger_down(css(".stage"), 150.0, 150.0)
+  tab.finger_move(css(".stage"), 150.0 + pixels, 150.0)
+  tab.finger_up()
+  expect robot(tab) == ends_on and tab.texts(css(".charge")) == [charge]
+}
+
+test "a mouse can't swipe" {
+  set_time_limit(120s)
+  tab = open_track("Found Sound")
+  tab.resize(1280, 800)
+  tab.point_at(css(".stage"), 300.0, 250.0)
+  tab.pointer_down()
+  tab.point_at(css(".stage"), 400.0, 250.0)
+  tab.pointer_up()
+  expect robot(tab) == (6, 2) and tab.is_disabled("Undo")
 }

@@ -1,8 +1,39 @@
 import test_tabs { BrowserTab, css, open_blank_tab, open_tab }
-import ./helpers { key_in, open_track, read_tracks, undos_left }
+import ./helpers { checked, key_in, open_track, pick, read_tracks, robot, summary, undos_left }
 import ./routes { gold_route, silver_route }
 
 with test_tabs
+
+// This is in people's browsers, so the keys and the JSON are written out here.
+test "what a browser already holds still opens, and is written back in the same layout" {
+  set_time_limit(120s)
+  tab = open_tab("/")
+  journals = `{"by_title":{"Found Sound":">>>))))z","Press Play":"RR"},`
+    + `"moved_at":{"Found Sound":"2027-01-08T12:00:00.000Z"}}`
+  tab.store(:local, "journals", journals)
+  tab.store(:local, "scores", `{"best":{"Be Kind, Rewind":3,"Dead Air":2}}`)
+  tab.store(:local, "track", `"Found Sound"`)
+  tab.store(:local, "muted", "true")
+  tab.store(:local, "draft", `{"title":"Hi","code":"AwMBAVJALkUuLi4uLi4"}`)
+  tab.reload()
+  expect tab.texts(css("h2")) == ["B1 Found Sound"] and tab.is_visible("Unmute")
+  expect robot(tab) == (5, 2)
+
+  tab.click("Redo")
+  expect robot(tab) == (5, 5)
+  (before_time, some(rest)) =
+    (tab.stored(:local, "journals") else "").cut_text("2027-") else panic("the move has no time")
+  expect before_time
+    == `{"by_title":{"Found Sound":">>>))))zy","Press Play":"RR"},"moved_at":{"Found Sound":"`
+  expect rest.cut('Z').1 == `"}}`
+
+  expect summary(tab) == "2 of 18 escaped, 1 gold"
+  pick(tab, "A1")
+  expect robot(tab) == (5, 4) and tab.texts(css(".charge")) == ["1 step left"]
+  tab.click("Tracks")
+  tab.click("Continue draft")
+  expect tab.value("Title") == "Hi" and checked(tab) == "Par 0."
+}
 
 test "a move is saved though the last one on its track was made by a clock that ran ahead" {
   ahead = `{"by_title":{"Duet":"<"},"moved_at":{"Duet":"2999-01-01T00:00:00.000Z"}}`

@@ -1,5 +1,5 @@
-import test_tabs { css, open_tab, wait }
-import ./helpers { is_drawn_at, key_in, open_track }
+import test_tabs { BrowserTab, css, open_tab, wait }
+import ./helpers { draft_shown, final_news, is_drawn_at, key_in, open_track, remix, side_c_shown }
 import ./routes { gold_route, silver_route }
 
 with test_tabs
@@ -47,4 +47,35 @@ test "keys don't reach the room behind the list, and picking the same track lose
   key_in(tab, "R")
   tab.click(css(".name", text: "Press Play"))
   expect is_drawn_at(tab, ".robot", 2, 4)
+}
+
+fn expect_question(tab: BrowserTab, question: Str, detail: Str) {
+  expect tab.texts(css("dialog.confirm :is(h2, p)")) == [question, detail]
+}
+
+test "Delete and New track each say what would be lost, and Escape loses nothing" {
+  tab = open_tab("/#SGk.AwMBAVJALkUuLi4uLi4")
+  expect final_news(tab) == ""
+  tab.click("Tracks")
+  tab.click("Delete C1")
+  expect_question(
+    tab,
+    "Delete C1?",
+    "“Hi” will be removed, with its record and its half-played room.",
+  )
+  tab.press("escape")
+  tab.click("Close")
+  expect side_c_shown(tab) == ["C1 | Hi | par 0"]
+
+  remix(tab, "C1")
+  tab.click("Tracks")
+  tab.click("New track")
+  expect_question(
+    tab,
+    "Replace your draft?",
+    "“Hi” hasn't been saved to side C, and there's room for only one draft.",
+  )
+  tab.press("escape")
+  tab.click("Close")
+  expect draft_shown(tab) == ["Hi", "@.E ... ...", "right", "1"]
 }

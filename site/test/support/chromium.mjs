@@ -89,8 +89,8 @@ export async function open() {
   }
 
   // `clickCount` is 2 for the second half of a double click. The browser counts taps for itself.
-  const mouseEvent = (type) => (x, y, clickCount = 1) =>
-    send("Input.dispatchMouseEvent", { type, x, y, button: "left", clickCount });
+  const mouseEvent = (type) => (x, y, clickCount = 1, button = "left") =>
+    send("Input.dispatchMouseEvent", { type, x, y, button, clickCount });
   const touchEvent = (type) => (x, y) =>
     send("Input.dispatchTouchEvent", { type, touchPoints: type === "touchEnd" ? [] : [{ x, y }] });
   const pointers = {
