@@ -2,8 +2,8 @@
 import ./album
 import ./disc { Disc }
 import ./player
-import ./saved
-import ./scores { medal_for }
+import ./saved_records
+import ./records { medal_for }
 import ./side_c
 
 // This is how long award.css takes to bring the card in.
@@ -46,9 +46,9 @@ pub view Award(on.show_tracks) {
     } else {
       <p>
         if player.track.is_on_side_c() {
-          "That's the end of side C: {saved.results.summary(side_c.tracks)}."
+          "That's the end of side C: {saved_records.all.summary(side_c.tracks)}."
         } else {
-          "That's the end of the tape: {saved.results.summary(album.tracks)}."
+          "That's the end of the tape: {saved_records.all.summary(album.tracks)}."
         }
       </p>
       <button

@@ -1,4 +1,4 @@
-import ./scores { Medal }
+import ./records { Medal }
 
 table metal(medal: Medal) -> Literal {
   :unplayed => "#8883"

@@ -74,8 +74,8 @@ fn act(action: Action) {
     note_change(none)
   }
 
-  score = if @status == :escaped { some(@current.spent) } else { none }
-  saved.add_move(@track_id, @visit.journal(), score)
+  escaped_in = if @status == :escaped { some(@current.spent) } else { none }
+  saved.add_move(@track_id, @visit.journal(), escaped_in)
 }
 
 pub fn announce(text: Text?) { @notice = text }

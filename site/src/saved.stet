@@ -1,8 +1,8 @@
 // What the browser keeps between visits.
 import json { Json }
-import page { StorageArea }
 import storage
-import ./scores { Scores, best_of }
+import ./saved_records
+import ./stored
 
 // A visit to a track, as visit.stet writes it down, and when its last move was made.
 data Journal { letters: Text, moved_at: Moment }
@@ -49,11 +49,6 @@ fn Journals.time_of_move(self, id: Str, now: Moment) -> Moment {
   max(now, (@moved_at.get(id) else return now) + 1ms)
 }
 
-// Scores are kept twice. Only :unsent outlasts a crash, and older builds know only the first slot.
-const scores_key = "scores"
-const safe_scores_key = "safe_scores"
-live score_slot = storage.slot(scores_key, Scores {})
-live safe_score_slot = storage.slot(safe_scores_key, Scores {}, area: :unsent)
 live mute_switch = storage.slot("muted", false)
 
 // These two are saved during play, when a notice would cover the game. The masthead warns instead.
@@ -62,35 +57,12 @@ live bookmark = storage.slot<Text>("track", "", shows_notice: false)
 live journal_slot = storage.slot(journals_key, Journals {}, shows_notice: false)
 
 // This tab's play waits here until storage has taken it.
-var unsaved_scores = Scores {}
 var unsaved_journals = Map<Text, Journal>()
 
-var stored_scores = read_scores()
-live other_tabs = storage.watch("", on.outside_change: @stored_scores = read_scores())
-
-pub live results = best_of(@stored_scores, @unsaved_scores)
 pub live is_muted = @mute_switch.value
-pub live has_unsaved_play = not (@unsaved_journals.is_empty() and @unsaved_scores.best.is_empty())
+pub live has_unsaved_play = not @unsaved_journals.is_empty() or saved_records.has_unsaved
 
-// Once a save has failed, a slot holds what it couldn't save, hears nothing of other tabs, and may
-// fail at every `change`. So scores and journals are read from storage itself, and saved by `set`.
-fn stored<T: Json + Owned>(area: StorageArea, key: Str) -> T? {
-  json.try_decode<T>(try Storage.get(area, key))
-}
-
-fn read_journals() -> Journals { stored<Journals>(:local, journals_key) else Journals {} }
-fn first_copy() -> Scores { stored<Scores>(:local, scores_key) else Scores {} }
-fn safe_copy() -> Scores { stored<Scores>(:unsent, safe_scores_key) else Scores {} }
-fn read_scores() -> Scores { best_of(first_copy(), safe_copy()) }
-
-fn change_scores(make_change: fn(edit Scores)) {
-  var first = first_copy(), safe = safe_copy()
-  make_change(edit first)
-  make_change(edit safe)
-  @score_slot.set(first)
-  @safe_score_slot.set(safe)
-  @stored_scores = read_scores()
-}
+fn read_journals() -> Journals { stored.read<Journals>(:local, journals_key) else Journals {} }
 
 pub fn toggle_mute() { @mute_switch.set(not @is_muted) }
 
@@ -100,21 +72,13 @@ pub fn journal(id: Str) -> Text {
   journals.by_title.get(id) else ""
 }
 
-// Saves a move, with its score if it got the robot out, and all that couldn't be saved before it.
-pub fn add_move(id: Str, letters: Str, score: Int?) {
-  if score is some(spent) { @unsaved_scores.add(id, spent) }
-  save_scores()
+// Saves a move, with its record if it got the robot out, and all that couldn't be saved before it.
+pub fn add_move(id: Str, letters: Str, escaped_in: Int?) {
+  saved_records.save(id, escaped_in)
   save_journal(id, letters)
 
   // A reload has to come back to this track, even if it was opened while storage was full.
   if @bookmark.has_failed { @bookmark.set(id) }
-}
-
-fn save_scores() {
-  waiting = @unsaved_scores
-  if waiting.best.is_empty() { return }
-  change_scores(it => it = best_of(copy it, waiting))
-  if not @score_slot.has_failed and not @safe_score_slot.has_failed { @unsaved_scores = Scores {} }
 }
 
 fn save_journal(id: Str, letters: Str) {
@@ -128,7 +92,7 @@ fn save_journal(id: Str, letters: Str) {
 // Removes a track's record and its half-played room. It adds nothing, so it needs no room.
 pub fn forget(id: Str) {
   drop_unsaved(id)
-  if read_scores().best.has(id) { change_scores(it => it.remove(id)) }
+  saved_records.drop_saved(id)
 
   var journals = read_journals()
   if journals.by_title.has(id) {
@@ -138,7 +102,7 @@ pub fn forget(id: Str) {
 }
 
 pub fn drop_unsaved(id: Str) {
-  @unsaved_scores.remove(id)
+  saved_records.drop_unsaved(id)
   _ = @unsaved_journals.swap_remove(id)
 }
 

@@ -45,8 +45,8 @@ test "a move is saved though the last one on its track was made by a clock that 
 }
 
 // A crash takes the latest writes to :local, and leaves the browser's other storage.
-fn crash(tab: BrowserTab, scores_on_disk: Text?) {
-  tab.store(:local, "scores", scores_on_disk)
+fn crash(tab: BrowserTab, records_on_disk: Text?) {
+  tab.store(:local, "scores", records_on_disk)
   tab.reload()
 }
 
@@ -72,7 +72,7 @@ test "after a crash, each track has the best of its old record and its new one" 
   expect read_tracks(tab, records) == expected
 }
 
-test "two tabs keep each other's scores, and stay on their own tracks" {
+test "two tabs keep each other's records, and stay on their own tracks" {
   set_time_limit(120s)
   first = open_tab("/")
   key_in(first, "RRU")

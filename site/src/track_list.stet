@@ -3,7 +3,7 @@ import widgets/dialog
 import ./album
 import ./disc { Disc }
 import ./player
-import ./saved
+import ./saved_records
 import ./share { Share }
 import ./side_c
 import ./studio
@@ -13,7 +13,7 @@ pub view TrackList(on.close) {
   <dialog.Dialog class="inlay light" aria-label="Track list" on.close={on.close()}>
     <header>
       <h2>"Tracks"</h2>
-      <p class="summary">{saved.results.summary(album.tracks)}</p>
+      <p class="summary">{saved_records.all.summary(album.tracks)}</p>
       <button on.click={on.close()}>"Close"</button>
     </header>
     <div class="halves">
@@ -45,7 +45,7 @@ view SideC(on.pick) {
       if side_c.tracks.is_empty() {
         "Nothing's been recorded here yet."
       } else {
-        {saved.results.summary(side_c.tracks)}
+        {saved_records.all.summary(side_c.tracks)}
       }
     </p>
     <div class="row">
@@ -129,9 +129,9 @@ view PlayButton(code: Str, track: Track, on.pick) {
     <b>{code}</b>
     <span class="name"><bdi>{track.title}</bdi></span>
     <small>
-      if saved.results.best.get(track.id()) is some(best) { "best {best} · " }
+      if saved_records.all.steps.get(track.id()) is some(steps) { "best {steps} · " }
       "par {track.par}"
     </small>
-    <Disc medal={saved.results.medal(track)} size={26}/>
+    <Disc medal={saved_records.all.medal(track)} size={26}/>
   </button>
 }

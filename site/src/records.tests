@@ -5,22 +5,22 @@ fn track(song: Song) -> Track {
 }
 
 test "each track keeps the best of its own escapes, and of no other's" (escapes: List<(Song, u8)>) {
-  var scores = Scores {}
-  for (song, spent) in escapes { scores.add(song.name, spent) }
+  var records = Records {}
+  for (song, spent) in escapes { records.add(song.name, spent) }
   for song in Song.all {
     own = escapes.filter(escape => escape.0 == song).map(escape => Int(escape.1))
-    expect scores.best.get(song.name) == own.min()
+    expect records.steps.get(song.name) == own.min()
   }
 
-  expect scores.best.size == Set.of(escapes.map(escape => escape.0)).size
+  expect records.steps.size == Set.of(escapes.map(escape => escape.0)).size
 }
 
 test "par earns gold, one step more earns silver, and a track that's gone isn't counted" {
-  var scores = Scores {}
-  scores.add("intro", 2)
-  scores.add("ballad", 3)
-  scores.add("outtake", 0)
+  var records = Records {}
+  records.add("intro", 2)
+  records.add("ballad", 3)
+  records.add("outtake", 0)
   tracks = Song.all.map(track)
-  expect tracks.map(listed => scores.medal(listed)) == [:gold, :silver, :unplayed]
-  expect scores.summary(tracks) == "2 of 3 escaped, 1 gold"
+  expect tracks.map(listed => records.medal(listed)) == [:gold, :silver, :unplayed]
+  expect records.summary(tracks) == "2 of 3 escaped, 1 gold"
 }
