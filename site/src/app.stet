@@ -15,6 +15,7 @@ import ./player
 import ./room_view { RoomInWords, RoomView }
 import ./saved
 import ./side_c
+import ./speaker
 import ./studio
 import ./studio_view { Studio }
 import ./track_list { TrackList }
@@ -89,10 +90,10 @@ view Masthead() {
     </button>
     <button
       class="ghost icon"
-      aria-label={if saved.is_muted { "Unmute" } else { "Mute" }}
-      on.click={saved.toggle_mute()}
+      aria-label={if speaker.is_muted { "Unmute" } else { "Mute" }}
+      on.click={speaker.toggle_mute()}
     >
-      <Icon name={if saved.is_muted { icons.volume_x } else { icons.volume_2 }}/>
+      <Icon name={if speaker.is_muted { icons.volume_x } else { icons.volume_2 }}/>
     </button>
   </header>
 }

@@ -1,8 +1,10 @@
 // The track that's being played, and all that the player can do to it.
+import storage
 import ./album
 import ./attempt { Action }
 import ./game { Move, Stride, Winding }
 import ./saved
+import ./saved_journals
 import ./side_c
 import ./speaker
 import ./tunes
@@ -15,8 +17,11 @@ pub data Hold { beat: Int? = none }
 
 pub live playlist = album.tracks + side_c.tracks
 
+// The track that a reload comes back to. A notice that it can't be saved would cover the game.
+live bookmark = storage.slot<Text>("track", "", shows_notice: false)
+
 // Side C's numbers change when a track is deleted, so the open track is known by its id.
-pub var track_id = @playlist[index_of(saved.last_track()) else 0].id()
+pub var track_id = @playlist[index_of(@bookmark.value) else 0].id()
 pub live track_index = index_of(@track_id) else 0
 pub live track = @playlist[@track_index]
 pub var visit = saved_visit()
@@ -38,7 +43,7 @@ pub fn open_track(id: Str) {
   if id == @track_id and @status != :escaped { return }
   @track_id = id
   @visit = saved_visit()
-  saved.set_last_track(id)
+  @bookmark.set(id)
   note_change(none)
 }
 
@@ -49,7 +54,9 @@ task leave_deleted_track {
   open_track(album.tracks[0].id())
 }
 
-fn saved_visit() -> Visit { resume(@track.start(), saved.journal(@track_id)) }
+fn saved_visit() -> Visit {
+  resume(@track.start(), saved_journals.letters_for(@track_id))
+}
 
 pub fn perform(move: Move) { act(:make(move)) }
 pub fn undo() { act(:undo) }
@@ -76,6 +83,9 @@ fn act(action: Action) {
 
   escaped_in = if @status == :escaped { some(@current.spent) } else { none }
   saved.add_move(@track_id, @visit.journal(), escaped_in)
+
+  // A reload has to come back to this track, even if it was opened while storage was full.
+  if @bookmark.has_failed { @bookmark.set(@track_id) }
 }
 
 pub fn announce(text: Text?) { @notice = text }

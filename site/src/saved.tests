@@ -37,7 +37,7 @@ test "what a browser already holds still opens, and is written back in the same 
 
 test "a move is saved though the last one on its track was made by a clock that ran ahead" {
   ahead = `{"by_title":{"Duet":"<"},"moved_at":{"Duet":"2999-01-01T00:00:00.000Z"}}`
-  open_blank_tab().store(:local, journals_key, ahead)
+  open_blank_tab().store(:local, "journals", ahead)
   tab = open_track("Duet")
   key_in(tab, "<<")
   tab.reload()

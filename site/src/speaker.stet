@@ -1,5 +1,5 @@
 import browser
-import ./saved
+import storage
 import ./tunes { Note }
 
 const peak_volume = 0.16
@@ -9,8 +9,13 @@ const attack_seconds = 0.008
 // A browser allows sound only after a click or a key press, so this is made for the first note.
 var audio: AudioContext? = none
 
+live mute_switch = storage.slot("muted", false)
+pub live is_muted = @mute_switch.value
+
+pub fn toggle_mute() { @mute_switch.set(not @is_muted) }
+
 pub fn sound(notes: [Note]) {
-  if saved.is_muted { return }
+  if @is_muted { return }
   if @audio is none and window.supports("AudioContext") { @audio = AudioContext() }
   context = @audio else return
   if context.state != :running { wake(context) }
