@@ -3,7 +3,7 @@ import ./attempt { Attempt }
 import ./coverage { needs_at_least }
 import ./game { Game, Move, after_all }
 import ./puzzle { Puzzle, most_bars }
-import ./solver { Route, Search }
+import ./solver { Route, Search, leads_per_slice }
 import ./track { track_for }
 
 // This counts positions and not time, so every device gives the same answer.
@@ -107,6 +107,15 @@ pub fn Check.advance(edit self, effort: Int) -> Verdict? {
 
   @stage = stage
   none
+}
+
+// Runs a whole check. The page draws between slices.
+pub fn find_verdict(puzzle: Puzzle) -> Verdict {
+  var check = Check(puzzle)
+  loop {
+    if check.advance(leads_per_slice) is some(verdict) { return verdict }
+    await sleep(1ms)
+  }
 }
 
 fn fresh_steps_in(route: Route) -> Size { route.moves.count(move => move is :fresh(_)) }

@@ -1,5 +1,6 @@
 // Opens the track that a link holds.
 import router
+import ./check { find_verdict }
 import ./link { read_fragment }
 import ./player
 import ./side_c
@@ -21,7 +22,7 @@ fn open_or_refuse(fragment: Str) -> Text? {
   shared = read_fragment(fragment) else return unplayable
   id = id_for(shared.puzzle)
   if not side_c.has(id) {
-    :solved(solved) = await side_c.check(shared.puzzle) else return unplayable
+    :solved(solved) = await find_verdict(shared.puzzle) else return unplayable
 
     // Another tab may have added it meanwhile, and then it keeps that title.
     if not side_c.has(id) and not side_c.keep(solved, shared.title) { return side_c.cannot_keep }

@@ -2,11 +2,10 @@
 // one can't lose another, and in the area that outlasts a crash.
 import json { Json }
 import storage
-import ./check { Check, Solved, Verdict }
+import ./check { Solved }
 import ./link { Title, read_code }
-import ./puzzle { Puzzle }
 import ./saved
-import ./solver { leads_per_slice }
+import ./stored
 import ./track { Track, id_for, side_c_prefix, track_for }
 
 pub const cannot_keep = "This browser can't keep the track. Its storage may be full."
@@ -15,65 +14,51 @@ pub const cannot_keep = "This browser can't keep the track. Its storage may be f
 data Label { title: Title, par: Size, serial: Int, added_at: Moment = Moment.epoch() }
 Label is Json { is_saved = true }
 
-pub var tracks = stored_tracks()
-var times_added = stored_times()
+var labels = read_labels()
 live other_tabs = storage.watch(side_c_prefix, on.outside_change: catch_up())
+
+pub live tracks = @labels
+  .map((id, label) => (label.serial, track_with(id, label)))
+  .sorted_by(((serial, _)) => serial)
+  .filter_map(((_, track)) => track)
+
+// A label that has been damaged is passed over, and left as it is.
+fn read_labels() -> Map<Text, Label> {
+  var found = Map<Text, Label>()
+  for id in Storage.keys(:unsent) {
+    if id.starts_with(side_c_prefix) { found[id] = stored.read<Label>(:unsent, id) else continue }
+  }
+
+  found
+}
+
+// This is none if the id has been damaged, or the label doesn't fit it.
+fn track_with(id: Str, label: Label) -> Track? {
+  puzzle = try read_code(try id.strip_prefix(side_c_prefix))
+  if label.par > puzzle.battery or not puzzle.squares.has(:robot) { return none }
+  track_for(puzzle, label.title, label.par)
+}
 
 // What this tab couldn't save of a track goes when another tab deletes it, even if it has been
 // added again by the time that this one hears.
 fn catch_up() {
-  before = replace(edit @times_added, stored_times())
-  for id, added_at in before {
-    if @times_added.get(id) != added_at { saved.drop_unsaved(id) }
+  before = replace(edit @labels, read_labels())
+  for id, label in before {
+    if @labels.get(id)?.added_at != label.added_at { saved.drop_unsaved(id) }
   }
-
-  @tracks = stored_tracks()
-}
-
-fn stored_ids() -> List<Text> {
-  Storage.keys(:unsent).filter(id => id.starts_with(side_c_prefix))
-}
-
-fn stored_label(id: Str) -> Label? { json.try_decode<Label>(try Storage.get(:unsent, id)) }
-
-fn stored_times() -> Map<Text, Moment> {
-  var times = Map<Text, Moment>()
-  for id in stored_ids() { times[id] = stored_label(id)?.added_at else continue }
-  times
-}
-
-fn stored_tracks() -> List<Track> {
-  stored_ids()
-    .filter_map(stored_track)
-    .sorted_by(((serial, _)) => serial)
-    .map(((_, track)) => track)
-}
-
-// One that has been damaged is passed over, and left as it is.
-fn stored_track(id: Str) -> (Int, Track)? {
-  label = try stored_label(id)
-  puzzle = try read_code(try id.strip_prefix(side_c_prefix))
-  if label.par > puzzle.battery or not puzzle.squares.has(:robot) { return none }
-  (label.serial, track_for(puzzle, label.title, label.par))
 }
 
 pub fn has(id: Str) -> Bool { @tracks.any(track => track.id() == id) }
-
-// The page draws between slices.
-pub fn check(puzzle: Puzzle) -> Verdict {
-  var under_way = Check(puzzle)
-  loop {
-    if under_way.advance(leads_per_slice) is some(verdict) { return verdict }
-    await sleep(1ms)
-  }
-}
 
 // Adds a track, or renames it. If the browser can't keep it, this returns false and changes
 // nothing.
 pub fn keep(solved: Solved, title: Title) -> Bool {
   id = id_for(solved.puzzle)
-  newest = stored_ids().filter_map(other => stored_label(other)?.serial).max() else 0
-  old_label = stored_label(id)
+
+  // Another tab may have added a track that this one hasn't yet heard of.
+  in_storage = read_labels()
+  newest = in_storage.map((_, other) => other.serial).max() else 0
+  old_label = in_storage.get(id)
   serial = old_label?.serial else (newest + 1)
   label = Label { title, par: solved.par, serial, added_at: old_label?.added_at else Clock.now() }
   if not Storage.set(:unsent, id, json.encode(label)) { return false }

@@ -4,7 +4,7 @@ import storage
 import extra/undo
 import widgets/dialog
 import ./attempt { most_undos }
-import ./check { Solved }
+import ./check { Solved, find_verdict }
 import ./grid { Spot }
 import ./link { Title, code_for, most_characters, read_code }
 import ./player
@@ -159,7 +159,7 @@ pub action check(saves: Bool = false) {
 
   puzzle = @draft?.puzzle else return
   @reply = "Checking…"
-  verdict = await side_c.check(puzzle)
+  verdict = await find_verdict(puzzle)
   if saves and verdict is :solved(solved) { save(solved) } else { @reply = verdict.words() }
 }
 
