@@ -11,7 +11,7 @@ pub const most_positions = 100_000
 
 // Only a check can make one of these, and side C takes nothing else.
 pub type Solved { pub readonly puzzle: Puzzle, pub readonly par: Size }
-  claim if start_of(@puzzle) returns start { is_par(start, @par) }
+  claim if @puzzle.start() returns start { is_par(start, @par) }
 
 // The track that's made from it can be escaped at its par, and no cheaper, whatever its title.
 pub proof fn par_is_true(solved: Solved, title: Str) {
@@ -54,7 +54,7 @@ pub type Check { puzzle: Puzzle, limit: Int, stage: Stage = :beginning }
   claim if @stage is :as_drawn(search) | :fully_charged(search) {
     search.is_thorough() and search.attempt.game.spent == 0
   }
-  claim if start_of(@puzzle) returns start {
+  claim if @puzzle.start() returns start {
     match @stage {
       :beginning => true
       :as_drawn(search) => search.attempt.game == start
@@ -74,11 +74,11 @@ pub fn Check.advance(edit self, effort: Int) -> Verdict? {
   claim (result == :no_robot) == not @puzzle.squares.has(:robot)
   claim (result == :no_exit) == (@puzzle.squares.has(:robot) and not @puzzle.squares.has(:exit))
   claim if result is some(:solved(solved)) { solved.puzzle == @puzzle }
-  claim if result is some(:needs(bars)) and start_of(@puzzle) returns start {
+  claim if result is some(:needs(bars)) and @puzzle.start() returns start {
     has_no_way_out(start) and is_par(charged(start), bars)
   }
 
-  claim if result == :no_way_out and start_of(@puzzle) returns start {
+  claim if result == :no_way_out and @puzzle.start() returns start {
     has_no_way_out(charged(start))
   }
 
@@ -88,7 +88,7 @@ pub fn Check.advance(edit self, effort: Int) -> Verdict? {
   // A search that has given its answer can't go on, so it's put back only if it hasn't.
   var stage = replace(edit @stage, :beginning)
   match edit stage {
-    :beginning => stage = :as_drawn(Search(Attempt(start_of(@puzzle)), limit: @limit))
+    :beginning => stage = :as_drawn(Search(Attempt(@puzzle.start()), limit: @limit))
     :as_drawn(search) => match search.advance(effort) {
       :found(route) => return :solved(Solved { puzzle: @puzzle, par: fresh_steps_in(route) })
       :no_way_out if @puzzle.battery == most_bars => return :no_way_out
@@ -121,10 +121,3 @@ pub fn find_verdict(puzzle: Puzzle) -> Verdict {
 fn fresh_steps_in(route: Route) -> Size { route.moves.count(move => move is :fresh(_)) }
 
 fn charged(start: Game) -> Game { Game(copy start.room, copy start.tape, most_bars) }
-
-// A track's title and par make no difference to how it starts.
-fn start_of(puzzle: Puzzle) -> Game {
-  claim result == Game(result.room, result.tape, puzzle.battery)
-
-  track_for(puzzle, "", 0).start()
-}

@@ -38,7 +38,8 @@ test "a room is too big if either search reaches the limit" {
 test "each of the eighteen can be remixed as it is, and checks at its par" {
   set_time_limit(120s)
   track = album.tracks[each(0..album.tracks.size)]
-  expect track_for(track.puzzle(), "", 0).start() == track.start()
+  expect track.puzzle().start() == track.start()
+  expect track_for(track.puzzle(), track.title, track.par).start() == track.start()
   expect verdict_on(track.puzzle()).words() == "Par {track.par}."
 }
 

@@ -4,8 +4,8 @@ import ./game { Winding }
 import ./grid { Direction }
 import ./hints
 import ./player { Hold }
-import ./puzzle { Mark }
 import ./studio
+import ./symbols { Mark }
 
 // A held key repeats faster than the robot can be followed, so it's slowed to this.
 const repeat_ms = 150.0

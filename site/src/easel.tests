@@ -2,7 +2,7 @@ import test_tabs { BrowserTab, css }
 import ./helpers {
   answer, game_shown, is_drawn_at, key_in, new_track, open_studio, open_track, room_shown, square,
 }
-import ./puzzle { Mark }
+import ./symbols { Mark }
 
 with test_tabs
 

@@ -3,7 +3,8 @@ import json
 import random
 import test_tabs { BrowserTab, becomes_true, css, open_tab, role, wait }
 import ./link { Shared, Title, fragment_for }
-import ./puzzle { Mark, Puzzle, drawn }
+import ./puzzle { Puzzle, drawn }
+import ./symbols { Mark }
 import ./track { id_for }
 
 // --- Opening a track, and reading Tracks ---

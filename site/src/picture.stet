@@ -16,8 +16,8 @@ pub view Picture(sketch: Str) {
     for y, row in @plan.rows key y {
       for x in 0..row.size { <Ground plan={@plan} spot={Spot { x, y }}/> }
     }
-    for spot in spots_of(sketch.lines(), '$') key spot { <CratePiece crate={Crate { spot }}/> }
-    if spots_of(sketch.lines(), '@') is [spot] {
+    for spot in spots_of(sketch.lines(), :crate) key spot { <CratePiece crate={Crate { spot }}/> }
+    if spots_of(sketch.lines(), :robot) is [spot] {
       <Robot spot={spot} status={:playing} stride={none} beat={0} counter={0}/>
     }
   </svg>

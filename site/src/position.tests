@@ -1,9 +1,9 @@
-import ./sketch { read_room, read_step, read_tape }
+import ./sketch { read_room, read_steps, read_tape }
 
 // The robot walks without recording, so that only the room changes.
 fn position_after(sketch: Str, steps: Str) -> Position {
   var room = read_room(sketch)
-  for letter in steps.bytes { _ = room.step(read_step(letter)) }
+  for step in read_steps(steps) { _ = room.step(step) }
   position_of(Game(room, read_tape("."), 0))
 }
 

@@ -1,5 +1,8 @@
 // A room, a tape and a battery as they're drawn in the studio, where the room may be unfinished.
+import ./game { Game }
 import ./grid { Direction, Spot }
+import ./sketch { read_game }
+import ./symbols { Mark, cell_for, letter_for, mark_for }
 
 pub const least_side = 3
 pub const most_width = 10
@@ -12,19 +15,6 @@ pub type Width = Int where least_side <= it <= most_width
 pub type Height = Int where least_side <= it <= most_height
 pub type Length = Int where 1 <= it <= most_cells
 pub type Bars = Int where 1 <= it <= most_bars
-
-// What can be painted on a square. The robot and the crates stand on plain floor.
-pub table Mark | symbol: Ascii | label: Str {
-  wall         | '#'           | "Wall"
-  floor        | '.'           | "Floor"
-  cracked      | '%'           | "Cracked floor"
-  hole         | 'O'           | "Hole"
-  plate        | '_'           | "Plate"
-  gate         | '='           | "Gate"
-  exit         | 'E'           | "Exit"
-  robot        | '@'           | "Robot"
-  crate        | '$'           | "Crate"
-}
 
 // The squares are listed row by row. A puzzle can be written in only one way, so two are equal just
 // when their rooms, tapes and batteries are.
@@ -137,7 +127,7 @@ pub fn puzzle_of(width: Int, height: Int, room: [u8], tape: [u8], battery: Int) 
   Puzzle { width: across, height: down, squares, cells, battery: try Bars.of(battery) }
 }
 
-// The room and the tape, in the symbols that sketch.stet reads.
+// The room and the tape, in the symbols of symbols.stet.
 pub fn Puzzle.room_symbols(self) -> List<u8> { @squares.map(mark => u8(mark.symbol)) }
 pub fn Puzzle.tape_letters(self) -> List<u8> { @cells.map(letter_for) }
 
@@ -145,17 +135,11 @@ pub fn Puzzle.sketch(self) -> Text {
   @room_symbols().chunks(@width).map(row => row.utf8_lossy()).join("\n")
 }
 
-fn mark_for(symbol: u8) -> Mark? { Mark.all.first_where(mark => mark.symbol == symbol) }
+pub fn Puzzle.tape_sketch(self) -> Text { @tape_letters().utf8_lossy() }
 
-table letter_for(cell: Direction?) -> u8 {
-  none   => '.'
-  :up    => 'U'
-  :right => 'R'
-  :down  => 'D'
-  :left  => 'L'
-}
+// The game as it begins. The room has to have its robot by now.
+pub fn Puzzle.start(self) -> Game {
+  claim result == Game(result.room, result.tape, @battery)
 
-fn cell_for(letter: u8) -> Direction?? {
-  if letter == '.' { return some(none) }
-  some(some(try Direction.all.first_where(step => letter_for(step) == letter)))
+  read_game(@sketch(), @tape_sketch(), @battery)
 }

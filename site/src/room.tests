@@ -1,8 +1,8 @@
-import ./sketch { read_room, read_step }
+import ./sketch { read_room, read_steps }
 
 fn after(sketch: Str, steps: Str) -> Room {
   var room = read_room(sketch)
-  for letter in steps.bytes { _ = room.step(read_step(letter)) }
+  for step in read_steps(steps) { _ = room.step(step) }
   room
 }
 

@@ -4,7 +4,7 @@ import ./game { Move }
 import ./helpers { is_drawn_at, key_in, news, open_track, robot, square_shows }
 import ./model { Model }
 import ./routes { gold_route }
-import ./sketch { read_step }
+import ./sketch { read_steps }
 
 with test_tabs
 
@@ -54,7 +54,7 @@ test "after every move, each square reads as the plain model has it" {
     move: Move = match letter {
       '>' => :play
       '<' => :rewind
-      else => :fresh(read_step(letter))
+      else => :fresh(read_steps("{Char(letter)}")[0])
     }
 
     plain = plain.after(move) else panic("the route breaks a rule")

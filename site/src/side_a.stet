@@ -1,4 +1,4 @@
-// Side A starts each room with a blank tape. sketch.stet says what the symbols mean.
+// Side A starts each room with a blank tape. symbols.stet says what the symbols mean.
 import ./track { Track }
 
 pub const tracks: List<Track> = [

@@ -8,8 +8,9 @@ import ./check { Solved, find_verdict }
 import ./grid { Spot }
 import ./link { Title, code_for, most_characters, read_code }
 import ./player
-import ./puzzle { Bars, Height, Length, Mark, Puzzle, Width, bare_floor }
+import ./puzzle { Bars, Height, Length, Puzzle, Width, bare_floor }
 import ./side_c
+import ./symbols { Mark }
 import ./track { Track, id_for }
 
 // The title is whatever has been typed so far, and may not be one that can be saved.

@@ -3,8 +3,9 @@ import ./arrow { Arrow }
 import ./easel { Easel }
 import ./grid { Direction }
 import ./picture { Picture }
-import ./puzzle { Mark, Puzzle, least_side, most_bars, most_cells, most_height, most_width }
+import ./puzzle { Puzzle, least_side, most_bars, most_cells, most_height, most_width }
 import ./studio { Draft }
+import ./symbols { Mark }
 
 pub view Studio(draft: Draft) {
   <main>

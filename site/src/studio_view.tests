@@ -2,7 +2,7 @@ import test_tabs { css, open_tab }
 import ./helpers {
   final_answer, press_near_top, remix, remixing_the_first_of_two, square, undos_left,
 }
-import ./puzzle { Mark }
+import ./symbols { Mark }
 
 with test_tabs
 

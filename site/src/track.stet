@@ -2,7 +2,7 @@
 import ./game { Game }
 import ./link { code_for }
 import ./puzzle { Puzzle, puzzle_of }
-import ./sketch { read_room, read_tape }
+import ./sketch { read_game }
 
 pub const side_c_prefix = "side-c/"
 
@@ -30,7 +30,7 @@ pub proof fn ids_tell_puzzles_apart(a: Puzzle, b: Puzzle) {
   claim (id_for(a) == id_for(b)) == (a == b)
 }
 
-pub fn Track.start(self) -> Game { Game(read_room(@room), read_tape(@tape), @battery) }
+pub fn Track.start(self) -> Game { read_game(@room, @tape, @battery) }
 
 // The track as it begins, for the studio.
 pub fn Track.puzzle(self) -> Puzzle {
@@ -42,7 +42,6 @@ pub fn Track.puzzle(self) -> Puzzle {
 pub fn track_for(puzzle: Puzzle, title: Str, par: Size) -> Track {
   claim result.id() == id_for(puzzle) and result.title == title and result.par == par
 
-  room = puzzle.sketch()
-  tape = puzzle.tape_letters().utf8_lossy()
+  (room, tape) = (puzzle.sketch(), puzzle.tape_sketch())
   Track { title, note: "", tape, par, battery: puzzle.battery, room, side_c_id: id_for(puzzle) }
 }
