@@ -3,10 +3,9 @@ import ./crank { Crank, cells_per_turn }
 import ./pencil { Pencil }
 import ./player { Hold }
 import ./ribbon { Ribbon }
-import ./shell { Shell, hub_x, hub_y }
+import ./shell { Shell, drawing_width, hub_x, hub_y }
 import ./tape { Tape }
 
-const drawing_width = 480.0
 const resting_degrees = 140.0
 
 // The reels close about two thirds of the distance to the tape's true place in this long.
@@ -68,7 +67,7 @@ pub view Cassette() {
     on.pointerup={release(event)}
     on.pointercancel={release(event)}
   >
-    <g transform="translate(240 340)"><Ribbon tape={@tape} wound={@wound}/></g>
+    <g transform="translate({drawing_width / 2.0} 340)"><Ribbon tape={@tape} wound={@wound}/></g>
     <Shell
       title={player.track.title}
       code={album.code(player.track_index)}

@@ -1,21 +1,15 @@
-// Draws a sketch as the game would, even one that couldn't be played.
-import ./grid { Spot }
+// Draws a sketch as the game would, even one that couldn't be played. Nothing has moved yet, and
+// every gate is drawn shut.
 import ./pieces { CratePiece, Robot }
 import ./room { Crate }
 import ./sketch { read_plan, spots_of }
-import ./tiles { Ground, tile_size }
-
-const corner = -tile_size / 2
+import ./tiles { Ground, bounds_of }
 
 pub view Picture(sketch: Str) {
   live plan = read_plan(sketch.lines())
-  live width = @plan.width() * tile_size
-  live height = @plan.height() * tile_size
 
-  <svg viewBox="{corner} {corner} {@width} {@height}" aria-hidden="true">
-    for y, row in @plan.rows key y {
-      for x in 0..row.size { <Ground plan={@plan} spot={Spot { x, y }}/> }
-    }
+  <svg viewBox={bounds_of(@plan).view_box()} aria-hidden="true">
+    <Ground plan={@plan} collapsed={[]} held_plates={[]} open_gates={[]}/>
     for spot in spots_of(sketch.lines(), :crate) key spot { <CratePiece crate={Crate { spot }}/> }
     if spots_of(sketch.lines(), :robot) is [spot] {
       <Robot spot={spot} status={:playing} stride={none} beat={0} counter={0}/>

@@ -1,21 +1,18 @@
 import ./grid { Spot }
 import ./pieces { CratePiece, Robot }
 import ./player
+import ./room { Room }
 import ./spoken { describe_square }
 import ./swipe { swipe_direction }
-import ./tiles { Square, tile_size }
+import ./tiles { Ground, bounds_of }
 import ./trail { Trail }
-
-// Squares are placed by their centers, so the drawing begins half a square before zero.
-const corner = -tile_size / 2
 
 type Press { pointer: Int, x: F64, y: F64 }
 
 pub view RoomView() {
   var press: Press? = none
   live room = player.current.room
-  live width = @room.plan.width() * tile_size
-  live height = @room.plan.height() * tile_size
+  live bounds = bounds_of(@room.plan.value)
 
   fn finish_swipe(event: PointerEvent) {
     start = @press else return
@@ -27,17 +24,27 @@ pub view RoomView() {
 
   <svg
     class="room"
-    viewBox="{corner} {corner} {@width} {@height}"
+    viewBox={@bounds.view_box()}
     role="img"
     aria-label="The room. The robot is in column {@room.robot.x + 1}, row {@room.robot.y + 1}."
     on.pointerdown={if event.touch { @press = Press { pointer: event.id, x: event.x, y: event.y } }}
     on.pointerup={finish_swipe(event)}
     on.pointercancel={@press = none}
   >
-    <rect class="slab" x={corner} y={corner} width={@width} height={@height} rx="12"/>
-    for y, row in @room.plan.rows key y {
-      for x in 0..row.size { <Square room={@room} spot={Spot { x, y }}/> }
-    }
+    <rect
+      class="slab"
+      x={@bounds.corner}
+      y={@bounds.corner}
+      width={@bounds.width}
+      height={@bounds.height}
+      rx="12"
+    />
+    <Ground
+      plan={@room.plan.value}
+      collapsed={@room.collapsed}
+      held_plates={@room.plan.plates.filter(plate => @room.has_crate(plate))}
+      open_gates={open_gates(@room)}
+    />
     <Crates/>
     <Trail game={player.current} move={:rewind}/>
     <Trail game={player.current} move={:play}/>
@@ -49,6 +56,17 @@ pub view RoomView() {
       counter={player.current.counter}
     />
   </svg>
+}
+
+fn open_gates(room: Room) -> List<Spot> {
+  var open = List<Spot>()
+  for y, row in room.plan.rows {
+    for x, tile in row {
+      if tile == :gate and not room.is_solid(Spot { x, y }) { open.push(Spot { x, y }) }
+    }
+  }
+
+  open
 }
 
 // A screen reader reads this when it's asked to. It has no headers, so that the rows and columns

@@ -1,6 +1,7 @@
 // The cassette's plastic and paper.
 import unicode
 
+pub const drawing_width = 480.0
 pub const hub_x = 160.0
 pub const hub_y = 140.0
 
@@ -29,7 +30,7 @@ pub view Shell(title: Str, code: Str, is_homemade: Bool, degrees: F64) {
   <rect class="glass" x="202" y="119" width="76" height="42" rx="4"/>
   <path class="spool" d="M202 119h16q10 21 0 42h-16zM278 119h-8q-10 21 0 42h8z"/>
   <path class="gauge" d="M232 134v12M240 130v20M248 134v12"/>
-  for i, x in [hub_x, 480.0 - hub_x] key i {
+  for i, x in [hub_x, drawing_width - hub_x] key i {
     <g transform="translate({x} {hub_y}) rotate({degrees})">
       <circle class="hub" r="24"/>
       <circle class="teeth" r="17"/>

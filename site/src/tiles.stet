@@ -1,27 +1,40 @@
 // The squares of a room. Each is drawn around its own center, and is 64 units across.
 import ./grid { Direction, Spot }
-import ./room { Plan, Room }
+import ./room { Plan }
 
 pub const tile_size = 64
 
-pub view Square(room: Room, spot: Spot) {
-  <Ground
-    plan={room.plan.value}
-    spot={spot}
-    collapsed={room.collapsed}
-    has_crate={room.has_crate(spot)}
-    is_solid={room.is_solid(spot)}
-  />
+// What a drawing of a room covers. Squares are placed by their centers, so it begins half a square
+// before zero, both across and down.
+pub data Bounds { corner: Int, width: Int, height: Int }
+
+pub fn bounds_of(plan: Plan) -> Bounds {
+  Bounds {
+    corner: -tile_size / 2,
+    width: plan.width() * tile_size,
+    height: plan.height() * tile_size,
+  }
 }
 
-// The defaults are for the studio, where nothing has moved and there may be no robot.
-pub view Ground(
-  plan: Plan,
-  spot: Spot,
-  collapsed: [Spot] = [],
-  has_crate: Bool = false,
-  is_solid: Bool = true,
-) {
+pub fn Bounds.view_box(self) -> Text { "{@corner} {@corner} {@width} {@height}" }
+
+// Every square of a plan, with what play has done to them.
+pub view Ground(plan: Plan, collapsed: [Spot], held_plates: [Spot], open_gates: [Spot]) {
+  for y, row in plan.rows key y {
+    for x in 0..row.size {
+      spot = Spot { x, y }
+      <Square
+        plan={plan}
+        spot={spot}
+        collapsed={collapsed}
+        is_held={held_plates.has(spot)}
+        is_open={open_gates.has(spot)}
+      />
+    }
+  }
+}
+
+view Square(plan: Plan, spot: Spot, collapsed: [Spot], is_held: Bool, is_open: Bool) {
   live tile = plan.tile(spot)
 
   <g transform="translate({spot.x * tile_size} {spot.y * tile_size})" data-spot="{spot.x},{spot.y}">
@@ -41,8 +54,8 @@ pub view Ground(
       match @tile {
         :exit => <Exit outward={way_out(plan, spot)}/>
         :cracked => <Cracks/>
-        :plate => <Plate is_held={has_crate}/>
-        :gate => <Gate is_open={not is_solid}/>
+        :plate => <Plate is_held={is_held}/>
+        :gate => <Gate is_open={is_open}/>
         else => {}
       }
       if plan.tile(spot.toward(:up)) == :wall {
