@@ -22,10 +22,22 @@ body {
 
 button { touch-action: manipulation }
 
-/* A key sinks when it's pressed. A clear cover stays where its face was, so the pointer is still on it. */
-.key { position: relative }
+/* A key is a raised button, on the deck or in the studio. Each gives its own size, and its color as --face. */
+.key {
+  position: relative;
+  border: 0;
+  color: var(--ink);
+  background: var(--face);
+  box-shadow: 0 4px color-mix(in srgb, var(--face) 55%, black), inset 0 2px #ffffff50;
+  font-weight: 800;
+}
+.key:hover:enabled { filter: brightness(1.08) }
+.key:disabled { opacity: 0.3 }
+.deck .key { transition: translate 60ms, box-shadow 60ms, opacity 200ms }
+
+/* It sinks when it's pressed. A clear cover stays where its face was, so the pointer is still on it. */
 .key::before { content: ""; position: absolute; inset: 0; border-radius: inherit; transition: inherit }
-.key:active:enabled { translate: 0 4px }
+.key:active:enabled { translate: 0 4px; box-shadow: none }
 .key:active:enabled::before { translate: 0 -4px }
 
 /* A title is shown letter for letter, and may be one long word. */

@@ -85,7 +85,7 @@ h2 { margin: 0; font: italic 700 2rem/1.2 var(--font-label) }
   .deck :global(.cassette) { width: clamp(9.75rem, 120dvh - 19rem, 20rem) }
 }
 
-/* The smallest screens, either way up, have smaller words and buttons. deck.css and news.css do the same. */
+/* The smallest screens, either way up, have smaller words and buttons. deck.css and status_line.css do the same. */
 @media (max-height: 26rem), (max-width: 44rem) and (max-height: 44rem) {
   .page { gap: 0; padding: 0.2rem 0.75rem }
   header button { min-width: 2.25rem; height: 2rem; min-height: 0 }

@@ -35,14 +35,9 @@ pub view Award(on.show_tracks) {
       }
     </p>
     if @next != album.side_c_start and player.playlist.get(@next) is some(following) {
-      <button
-        class="primary"
-        disabled={not @has_arrived}
-        autofocus={@has_arrived}
-        on.click={player.open_track(following.id())}
-      >
+      <MainButton is_ready={@has_arrived} on.press={player.open_track(following.id())}>
         if @next == album.side_b_start { "Flip to side B" } else { "Next track" }
-      </button>
+      </MainButton>
     } else {
       <p>
         if player.track.is_on_side_c() {
@@ -51,14 +46,9 @@ pub view Award(on.show_tracks) {
           "That's the end of the tape: {saved_records.all.summary(album.tracks)}."
         }
       </p>
-      <button
-        class="primary"
-        disabled={not @has_arrived}
-        autofocus={@has_arrived}
-        on.click={on.show_tracks()}
-      >
+      <MainButton is_ready={@has_arrived} on.press={on.show_tracks()}>
         "See your records"
-      </button>
+      </MainButton>
     }
     if @medal == :silver {
       <button class="link" disabled={not @has_arrived} on.click={player.restart()}>
@@ -66,4 +56,10 @@ pub view Award(on.show_tracks) {
       </button>
     }
   </section>
+}
+
+view MainButton(is_ready: Bool, children: view(), on.press) {
+  <button class="primary" disabled={not is_ready} autofocus={is_ready} on.click={on.press()}>
+    children()
+  </button>
 }

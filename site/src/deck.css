@@ -24,6 +24,7 @@
 .battery .full { background: var(--record) }
 
 .pad { display: grid; grid-template: ". up ." 2.6rem "left down right" 2.6rem / 1fr 1fr 1fr; gap: 9px 6px }
+.pad .key { --face: var(--record) }
 .step-up { grid-area: up }
 .step-down { grid-area: down }
 .step-left { grid-area: left }
@@ -31,21 +32,7 @@
 .pad svg { width: 1.6rem; height: 1.6rem }
 .transport { display: grid; grid-template-columns: 1fr 1fr; gap: 6px }
 
-.key {
-  --face: var(--record);
-  height: auto;
-  min-height: 0;
-  padding: 0;
-  border: 0;
-  color: var(--ink);
-  background: var(--face);
-  box-shadow: 0 4px color-mix(in srgb, var(--face) 55%, black), inset 0 2px #ffffff50;
-  font-weight: 800;
-  transition: translate 60ms, box-shadow 60ms, opacity 200ms;
-}
-.key:hover:enabled { filter: brightness(1.08) }
-.key:active:enabled { box-shadow: none }
-.key:disabled { opacity: 0.3 }
+.key { height: auto; min-height: 0; padding: 0 }
 
 .wind { --face: var(--play); flex-direction: column; gap: 0.2rem }
 .wind.back { --face: var(--rewind) }

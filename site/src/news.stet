@@ -2,13 +2,14 @@
 import ./game { Move, Stride }
 import ./hints
 import ./player
+import ./status_line { StatusLine }
 
 pub view News() {
   live message = if player.notice is none { hints.advice } else { player.notice }
 
-  <p class="news" class.urgent={player.status == :fallen or @message is not none} role="status">
+  <StatusLine class="news" is_urgent={player.status == :fallen or @message is not none}>
     {@message else @headline}
-  </p>
+  </StatusLine>
 }
 
 live headline = match player.status {

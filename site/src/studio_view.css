@@ -13,19 +13,7 @@ main {
 h2 { margin: 0; padding: 0.2rem 0.5rem; border-radius: 6px; color: var(--ink); background: var(--paper); font: 800 1rem var(--font-sans) }
 input { flex: 1; width: 0; color: var(--paper); background: var(--ink); font: italic 700 1.4rem var(--font-label) }
 
-.answer {
-  position: relative; /* This keeps it above the shadow of the room. */
-  grid-area: answer;
-  display: grid;
-  place-items: center;
-  min-height: 2.5rem;
-  margin: 0;
-  color: var(--rewind);
-  font-size: 1.05rem;
-  font-weight: 700;
-  line-height: 1.2;
-  text-align: center;
-}
+.answer { grid-area: answer }
 
 .desk {
   grid-area: desk;
@@ -59,18 +47,8 @@ select { width: 100%; min-width: 0; color: var(--paper); background-color: var(-
 .blank { color: #dcb294; background: #54301d }
 
 .tools { display: flex; align-items: center; gap: 0.4rem }
-.tools .key {
-  --face: var(--play);
-  flex: 1;
-  border: 0;
-  color: var(--ink);
-  background: var(--face);
-  box-shadow: 0 4px color-mix(in srgb, var(--face) 55%, black), inset 0 2px #ffffff50;
-  font-weight: 800;
-}
-.tools .save { --face: var(--record) }
-.key:hover { filter: brightness(1.08) }
-.key:active { box-shadow: none }
+.check { --face: var(--play); flex: 1 }
+.save { --face: var(--record); flex: 1 }
 
 /* On a small screen, the palette is one row, and only the paint in use is named. */
 @media (max-width: 56rem), (max-height: 36rem) {
@@ -78,7 +56,6 @@ select { width: 100%; min-width: 0; color: var(--paper); background-color: var(-
   .heading { gap: 0.35rem }
   h2 { padding: 0.15rem 0.35rem; font-size: 0.75rem }
   input { padding-inline: 0.4rem; font-size: 1rem }
-  .answer { min-height: 2.1rem; font-size: 0.85rem }
   .desk { gap: 0.5rem; padding: 0.4rem 0.3rem 0.6rem; border-radius: 12px }
   .palette { grid-template-columns: repeat(9, 1fr); gap: 0.15rem 0 }
   .palette p { display: block; font-size: 0.8rem }
@@ -97,5 +74,4 @@ select { width: 100%; min-width: 0; color: var(--paper); background-color: var(-
 
 @media (max-height: 26rem), (max-width: 44rem) and (max-height: 44rem) {
   .heading button, input, select, .cell, .tools button { height: 2rem; min-height: 0; padding-block: 0 }
-  .answer { font-size: 0.8rem }
 }

@@ -4,6 +4,7 @@ import ./easel { Easel }
 import ./grid { Direction }
 import ./picture { Picture }
 import ./puzzle { Puzzle, least_side, most_bars, most_cells, most_height, most_width }
+import ./status_line { StatusLine }
 import ./studio { Draft }
 import ./symbols { Mark }
 
@@ -26,7 +27,7 @@ pub view Studio(draft: Draft) {
       </button>
     </div>
     <Easel puzzle={draft.puzzle}/>
-    <p class="answer" role="status">{studio.message}</p>
+    <StatusLine class="answer" is_urgent={true}>{studio.message}</StatusLine>
     <div class="desk">
       <Palette/>
       <Sizes puzzle={draft.puzzle}/>
