@@ -4,7 +4,7 @@ import extra/undo
 import ./game { Game, Move, Stride, Winding }
 
 // This is days of winding, so nobody runs out of undo.
-pub const most_undos = 1_000_000
+const most_undos = 1_000_000
 
 // A wind's first cell is made like any other move, and each later one is wound on.
 pub type Action = make(Move) | wind_on(Winding) | undo | redo | restart
@@ -104,7 +104,7 @@ pub fn Attempt.redo(edit self) {
 // A restart can be undone too, so a slip of the finger loses nothing.
 pub fn Attempt.restart(edit self) {
   claim @game == old @start and @start == old @start
-  claim if old @game == @start { self == old self } else { is_one_step_on(old self, self) }
+  claim if old @game == @start { self == old self } else { adds_one_undo(old self, self) }
 
   if @is_at_start() { return }
   @add_undo(copy @game)
@@ -142,7 +142,7 @@ pub fn Attempt.act(edit self, action: Action) -> Stride? {
   }
 
   claim @start == old @start
-  claim if action is :make(_) | :restart { is_one_step_on(old self, self) }
+  claim if action is :make(_) | :restart { adds_one_undo(old self, self) }
   claim if action is :wind_on(_) { is_wound_on(old self, self) }
 
   match action {
@@ -156,7 +156,11 @@ pub fn Attempt.act(edit self, action: Action) -> Stride? {
   none
 }
 
-spec fn is_one_step_on(earlier: Attempt, later: Attempt) -> Bool {
+// The rest of this file is the terms in which the claims above are written. holds.stet uses them
+// too.
+
+// One undo leads from `later` back to `earlier`, and there's nothing to redo.
+pub spec fn adds_one_undo(earlier: Attempt, later: Attempt) -> Bool {
   later.can_undo()
     and after_undo(later).game == earlier.game
     and keeps_earlier_undo(earlier, later)
@@ -166,8 +170,8 @@ spec fn is_one_step_on(earlier: Attempt, later: Attempt) -> Bool {
 }
 
 // A fall is undone by itself. Any other cell leaves the history just as it was.
-spec fn is_wound_on(earlier: Attempt, later: Attempt) -> Bool {
-  if later.game.room.status() == :fallen { return is_one_step_on(earlier, later) }
+pub spec fn is_wound_on(earlier: Attempt, later: Attempt) -> Bool {
+  if later.game.room.status() == :fallen { return adds_one_undo(earlier, later) }
   later.history == earlier.history and later.depth == earlier.depth
 }
 
@@ -176,7 +180,7 @@ spec fn keeps_earlier_undo(earlier: Attempt, later: Attempt) -> Bool {
   after_undo(after_undo(later)).game == after_undo(earlier).game
 }
 
-spec fn after_undo(attempt: Attempt) -> Attempt {
+pub spec fn after_undo(attempt: Attempt) -> Attempt {
   var undone = attempt
   undone.undo()
   undone
@@ -186,75 +190,8 @@ pub spec fn after_undos(attempt: Attempt, times: Int) -> Attempt {
   if times <= 0 { attempt } else { after_undo(after_undos(attempt, times - 1)) }
 }
 
-spec fn after_redo(attempt: Attempt) -> Attempt {
+pub spec fn after_redo(attempt: Attempt) -> Attempt {
   var redone = attempt
   redone.redo()
   redone
-}
-
-// The attempt after one hold of this many cells, or none if any of them isn't allowed.
-spec fn after_hold(attempt: Attempt, way: Winding, cells: Int) -> Attempt? {
-  if cells <= 1 { return after_action(attempt, :make(way.move)) }
-  after_action(try after_hold(attempt, way, cells - 1), :wind_on(way))
-}
-
-fn after_action(attempt: Attempt, action: Action) -> Attempt? {
-  claim (result is not none) == attempt.allows(action)
-  claim if result is some(later) and action is :make(move) {
-    attempt.game.after(move) == later.game and is_one_step_on(attempt, later)
-  }
-
-  claim if result is some(later) and action is :wind_on(way) {
-    attempt.game.after(way.move) == later.game and is_wound_on(attempt, later)
-  }
-
-  if not attempt.allows(action) { return none }
-  var changed = attempt
-  _ = changed.act(action)
-  changed
-}
-
-spec fn after_presses(game: Game, move: Move, presses: Int) -> Game? {
-  if presses <= 0 { game } else { (try after_presses(game, move, presses - 1)).after(move) }
-}
-
-pub proof fn holding_is_like_pressing(attempt: Attempt, way: Winding, cells: Int) {
-  require cells >= 1
-
-  // A hold leaves the game that separate presses would, and can go on just when they could.
-  claim if after_hold(attempt, way, cells) is some(held) {
-    after_presses(attempt.game, way.move, cells) == held.game
-      and held.allows(:wind_on(way)) == held.game.allows(way.move)
-  }
-
-  if cells > 1 { holding_is_like_pressing(attempt, way, cells - 1) }
-}
-
-pub proof fn a_wind_is_one_undo(attempt: Attempt, way: Winding, cells: Int) {
-  require cells >= 1
-
-  // One undo takes it all back, unless it ended in a fall, which has an undo to itself.
-  claim if after_hold(attempt, way, cells) is some(held) {
-    if cells > 1 and held.game.room.status() == :fallen {
-      after_undo(held).game == after_hold(attempt, way, cells - 1)?.game
-        and after_undo(after_undo(held)).game == attempt.game
-    } else {
-      is_one_step_on(attempt, held)
-    }
-  }
-
-  claim if after_hold(attempt, way, cells) is some(held) { after_redo(after_undo(held)) == held }
-
-  if cells > 1 {
-    a_wind_is_one_undo(attempt, way, cells - 1)
-    if after_hold(attempt, way, cells - 1) is some(earlier)
-        and after_action(earlier, :wind_on(way)) is some(later) {
-      winding_on_keeps_the_undo(attempt, earlier, later)
-    }
-  }
-}
-
-proof fn winding_on_keeps_the_undo(first: Attempt, earlier: Attempt, later: Attempt) {
-  require is_one_step_on(first, earlier) and is_wound_on(earlier, later)
-  claim later.game.room.status() == :fallen or is_one_step_on(first, later)
 }

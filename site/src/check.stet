@@ -3,11 +3,8 @@ import ./attempt { Attempt }
 import ./coverage { needs_at_least }
 import ./game { Game, Move, after_all }
 import ./puzzle { Puzzle, most_bars }
-import ./solver { Route, Search, leads_per_slice }
+import ./solver { Route, Search, leads_per_slice, most_positions }
 import ./track { track_for }
-
-// This counts positions and not time, so every device gives the same answer.
-pub const most_positions = 100_000
 
 // Only a check can make one of these, and side C takes nothing else.
 pub type Solved { pub readonly puzzle: Puzzle, pub readonly par: Size }

@@ -1,4 +1,4 @@
-// Why the solver misses no way out. None of this runs.
+// Why the solver misses no way out when it searches as Check does. None of this runs.
 //
 // A game is accounted for if the search has seen one that's as good, or has one among its leads.
 // The start is accounted for, and so is each move from a game that's been seen. So any way out has
@@ -101,7 +101,7 @@ proof fn cheap_games_are_seen(
 
 // One lead has been taken from `leads`. It's now seen, and its moves are leads unless it was
 // already.
-pub spec fn is_one_step_on(
+pub spec fn follows_one_lead(
   lead: Game,
   leads: [Lead],
   seen: Map<Position, Int>,
@@ -136,7 +136,7 @@ pub proof fn following_misses_nothing(
 ) {
   require misses_nothing(start, leads, seen) and is_same_track(start, lead)
   require lead.room.status() != :escaped
-    and is_one_step_on(lead, leads, seen, later_leads, later_seen)
+    and follows_one_lead(lead, leads, seen, later_leads, later_seen)
   claim misses_nothing(start, later_leads, later_seen)
 
   // What was accounted for still is, so the games that were seen before have still been followed.

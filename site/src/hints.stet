@@ -1,8 +1,7 @@
 // Hints come from the solver, so they fit whatever the player has done so far.
-import ./check { most_positions }
 import ./cue { Cue, advice_for, cues_for }
 import ./player
-import ./solver { leads_per_slice }
+import ./solver { leads_per_slice, most_positions }
 import ./ways { Survey }
 
 var cues: List<Cue> = []

@@ -45,6 +45,9 @@ pub proof fn one_position_fits_alike_games(position: Position, a: Game, b: Game)
 
 // However play goes on, a game that's skipped can do nothing that the one that was kept can't.
 // After the same moves they're still alike, and the one that was kept has no less battery.
+//
+// coverage.stet proves more, but only of Check's search, which has no budget and nothing to undo.
+// A hint's may have either, and this is all that's proved of its skipping. No other proof uses it.
 pub proof fn skipping_loses_nothing(kept: Game, skipped: Game, moves: [Move]) {
   require kept.room.plan == skipped.room.plan and kept.steps_left() >= skipped.steps_left()
   require position_of(kept) == position_of(skipped)

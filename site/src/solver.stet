@@ -2,8 +2,8 @@
 // slice at a time, so that a page can keep drawing while it runs.
 import ./attempt { Attempt, after_undos }
 import ./coverage {
-  better_games_move_better, following_misses_nothing, is_as_good, is_led_to, is_move_led_to,
-  is_seen, is_one_step_on, misses_nothing, needs_at_least, way_out_costs_a_lead,
+  better_games_move_better, following_misses_nothing, follows_one_lead, is_as_good, is_led_to,
+  is_move_led_to, is_seen, misses_nothing, needs_at_least, way_out_costs_a_lead,
 }
 import ./game { Game, Move, after_all, is_same_track }
 import ./position { Position, one_position_fits_alike_games, position_of }
@@ -14,6 +14,10 @@ const all_moves: List<Move> = [
 
 // This takes a few milliseconds.
 pub const leads_per_slice = 1500
+
+// The limit for a check, or a hint on side C. It counts positions and not time, so every device
+// gives the same answer.
+pub const most_positions = 100_000
 
 // To get out, undo this many times, and then make these moves.
 pub data Route { undos: Int, moves: List<Move> }

@@ -3,7 +3,6 @@ import json { Json }
 import storage
 import extra/undo
 import widgets/dialog
-import ./attempt { most_undos }
 import ./check { Solved, find_verdict }
 import ./grid { Spot }
 import ./link { Title, code_for, most_characters, read_code }
@@ -12,6 +11,9 @@ import ./puzzle { Bars, Height, Length, Puzzle, Width, bare_floor }
 import ./side_c
 import ./symbols { Mark }
 import ./track { Track, id_for }
+
+// extra/undo would keep only a thousand steps, and a long sitting could use those up.
+const most_undos = 1_000_000
 
 // The title is whatever has been typed so far, and may not be one that can be saved.
 pub data Draft { title: Text, puzzle: Puzzle }
