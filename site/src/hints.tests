@@ -209,6 +209,14 @@ test "a hint isn't carried over to a copy of its track" {
   expect news(tab) == "" and hint(tab) == "Play 13 cells."
 }
 
+test "a hint doesn't come back after a look at another track, even a copy of its own" {
+  tab = open_track("Found Sound")
+  store_track(tab, album.tracks[album.side_b_start].puzzle(), "Copy", 1)
+  expect hint(tab) == "Play 13 cells."
+  for code in [each("A1", "C1"), "B1"] { pick(tab, code) }
+  expect news(tab) == ""
+}
+
 test "a hint counts a wind as one move to undo, whether it came before the hint or after" {
   tab = open_track("Found Sound")
   key_in(tab, "D")
