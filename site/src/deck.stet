@@ -1,6 +1,7 @@
 // The battery and the buttons under the cassette.
 import icons { Icon }
 import ./arrow { Arrow }
+import ./click { is_from_keyboard }
 import ./game { Winding }
 import ./grid { Direction }
 import ./hints
@@ -86,8 +87,7 @@ view WindButton(way: Winding, label: Str, shortcut: Str, children: view()) {
     on.pointercancel={@is_held = false}
     on.contextmenu={event.prevent_default()}
     on.click={
-      is_from_keyboard = event.click_count == 0
-      if is_from_keyboard or not @has_repeated { player.perform(way.move) }
+      if is_from_keyboard(event.click_count) or not @has_repeated { player.perform(way.move) }
     }
   >
     children()

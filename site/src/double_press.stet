@@ -2,6 +2,7 @@
 // drops its click, but painting, holds, swipes, lists and the focus all begin as the pointer goes
 // down.
 import browser
+import ./click { is_from_keyboard }
 
 const double_press_time = 500ms
 
@@ -18,7 +19,7 @@ var is_dropping = false
 pub fn guard_page() {
   document.on_click(event => remember(event), capture: true)
   document.on_pointerdown(event => {
-    @is_dropping = is_second_half(event, event.pointer_type == "mouse")
+    @is_dropping = not is_simulated(event) and is_second_half(event, event.pointer_type == "mouse")
     if @is_dropping { event.stop_propagation() }
   }, capture: true)
 
@@ -28,8 +29,7 @@ pub fn guard_page() {
 }
 
 fn remember(event: MouseEvent) {
-  is_from_keyboard = event.detail == 0
-  if is_from_keyboard or @is_dropping { return }
+  if is_from_keyboard(event.detail) or @is_dropping { return }
   control = event.target?.as<Element>()?.closest("button, dialog") else return
   @recent_click = Click { event, control }
   forget_soon()
@@ -46,9 +46,12 @@ action forget_soon() {
 
 fn is_second_half(press: MouseEvent, is_mouse: Bool) -> Bool {
   first = @recent_click else return false
-
-  // Only a simulated browser presses twice in one instant, and it has no positions to compare.
-  if first.control.is_connected or press.time_stamp == first.event.time_stamp { return false }
+  if first.control.is_connected { return false }
   distance = (press.client_x - first.event.client_x).hypot(press.client_y - first.event.client_y)
   distance <= if is_mouse { mouse_reach } else { finger_reach }
 }
+
+// This is here for the page tests. Their browser's clock moves only while a test waits, so a test's
+// next step comes in the same instant as its last click, as no real press does. That isn't meant as
+// a double press, and asking for its position would move the test to Chromium, which is far slower.
+fn is_simulated(press: MouseEvent) -> Bool { @recent_click?.event.time_stamp == press.time_stamp }

@@ -1,5 +1,6 @@
 // The draft's room, to paint on. A clear button lies over each square, for the keyboard and for
 // screen readers.
+import ./click { is_from_keyboard }
 import ./grid { Direction, Spot }
 import ./picture { Picture }
 import ./puzzle { Puzzle }
@@ -71,8 +72,8 @@ pub view Easel(puzzle: Puzzle) {
               tabindex={if spot == @cursor { 0 } else { -1 }}
               on.focus={@last_focused = spot}
               on.click={
-                is_from_keyboard = event.click_count == 0
-                if is_from_keyboard {
+                // A pointer has already painted, as it went down.
+                if is_from_keyboard(event.click_count) {
                   studio.paint(spot)
                   studio.end_run()
                 }
